@@ -15,3 +15,14 @@ pub fn crosses_itself(polygon: [Point]) -> Bool {
 
   false
 }
+
+// By trapezoids, and positive for a polygon that runs clockwise.
+pub fn signed_area(polygon: [Point]) -> F64 {
+  var area = 0.0
+  for i, from in polygon {
+    to = polygon[(i + 1) % polygon.size]
+    area += (from.x + to.x) * (to.y - from.y) / 2
+  }
+
+  area
+}

@@ -1,0 +1,98 @@
+import json { Json }
+import ../geometry { Point }
+import ../rules/load { Load, Shape }
+import ./outline { Cut, Outline }
+import ./percent { Percent, between, percent_of }
+import ./piercing { Hole, Motif, Pattern }
+
+// Punches are placed in a square that reaches this far from the heart's middle.
+pub const bench_reach = 1.3
+
+// A hole that was made by hand.
+pub data Punch { motif: Motif, across: Percent, down: Percent, size: Percent }
+Punch is Json
+
+fn Punch.hole(self) -> Hole {
+  center = Point(between(-1, 1, @across), between(-1, 1, @down)) * bench_reach
+  Hole { motif: @motif, center, radius: between(0.05, 0.4, @size) }
+}
+
+pub data Heart {
+  outline: Outline = Cut.plump.outline(),
+  size: Percent = 45,
+  pattern: Pattern = :solid,
+  motif: Motif = :bead,
+  spacing: Percent = 40,
+  openness: Percent = 65,
+  punches: List<Punch> = [],
+}
+
+Heart is Json
+
+// The pattern gives way to the holes that were punched by hand.
+pub fn Heart.holes(self) -> List<Hole> {
+  edge = @outline.points()
+  spacing = between(0.15, 0.45, @spacing)
+  patterned = @pattern.holes(edge, @motif, spacing, between(0.35, 0.88, @openness))
+  var holes = List<Hole>()
+  for wanted in @punches.map(punch => punch.hole()) + patterned {
+    if wanted.fitted(edge, holes) is some(hole) { holes.push(hole) }
+  }
+
+  holes
+}
+
+// The heart as it stands in a pan, with room under its tip for a drop of ink.
+pub fn Heart.shape(self) -> Shape {
+  foot = Point(0, @outline.position(:tip).y + 0.13)
+  Shape {
+    outline: @outline.points().map(point => point - foot),
+    holes: @holes().map(hole => hole.points().map(point => point - foot)),
+  }
+}
+
+pub fn Heart.load(self) -> Load { Load.of(@shape().mark(between(14, 36, @size))) }
+
+// What each punch has cut. That's none if the heart has since been reshaped away from it.
+fn Heart.punched(self) -> List<Hole?> {
+  edge = @outline.points()
+  var cuts = List<Hole?>()
+  for punch in @punches {
+    cuts.push(punch.hole().fitted(edge, cuts.filter_map(cut => cut)))
+  }
+
+  cuts
+}
+
+// Punches a hole, or mends the one that was punched there before.
+pub fn Heart.punch(edit self, at: Point, motif: Motif, size: Percent, is_mirrored: Bool) {
+  if @mend(at) {
+    if is_mirrored { _ = @mend(at.mirrored()) }
+    return
+  }
+
+  across = percent_of(-bench_reach, bench_reach, at.x)
+  punch = Punch { motif, across, down: percent_of(-bench_reach, bench_reach, at.y), size }
+  if not is_mirrored {
+    @add(punch)
+  } else if at.x.abs() < punch.hole().radius + 0.025 {
+    // It would run into its own reflection, so the two become one hole in the middle.
+    @add(Punch { ..punch, across: 50 })
+  } else {
+    @add(punch)
+    @add(Punch { ..punch, across: 100 - across })
+  }
+}
+
+fn Heart.add(edit self, punch: Punch) {
+  others = @punched().filter_map(cut => cut)
+  if punch.hole().fitted(@outline.points(), others) is not none { @punches.push(punch) }
+}
+
+fn Heart.mend(edit self, at: Point) -> Bool {
+  found =
+    @punched().find_where(cut => cut is some(hole) and hole.center.distance(at) <= hole.radius)
+  index = found else return false
+  _ = @punches.remove(index)
+  true
+}

@@ -1,0 +1,81 @@
+// What lies in a pan. Shapes are drafted in floats, at any size, and become marks on the grid here.
+import ../geometry { Bounds, Point, nearest }
+import ./ink { Corner, Mark, covered, measure_out, steps_per_mm }
+
+// Shapes are sized a little light, so that all of them still fit once they've been rounded.
+const share_before_drop = 0.997
+
+// To find how much ink some shapes have, they're weighed at this many millimeters to a unit.
+const trial_scale = 100.0
+
+pub data Shape { outline: List<Point>, holes: List<List<Point>> = [] }
+
+pub fn Shape.mark(self, mm_per_unit: F64) -> Mark {
+  Mark {
+    outline: on_grid(@outline, mm_per_unit),
+    holes: @holes.map(hole => on_grid(hole, mm_per_unit)),
+  }
+}
+
+fn on_grid(points: [Point], mm_per_unit: F64) -> List<Corner> {
+  scale = mm_per_unit * F64(steps_per_mm)
+  points.map(point => Corner { x: nearest(point.x * scale), y: nearest(point.y * scale) })
+}
+
+// The shapes, enlarged or reduced together until they have just under this much ink.
+pub fn sized_for(shapes: [Shape], ink: Int) -> List<Mark> {
+  trial_ink = shapes.sum(shape => shape.mark(trial_scale).ink())
+  scale = trial_scale * (share_before_drop * F64(ink) / F64(trial_ink)).sqrt()
+  shapes.map(shape => shape.mark(scale))
+}
+
+pub type Load { pub readonly marks: List<Mark>, pub readonly ink: Int }
+  claim @ink == @marks.sum(covered)
+
+pub fn Load.of(mark: Mark) -> Load { Load { marks: [mark], ink: mark.ink() } }
+
+pub fn Load.answering(wanted: Size, offered: [Mark]) -> Load {
+  claim result.ink == wanted
+
+  Load { marks: measure_out(offered, wanted), ink: wanted }
+}
+
+// In millimeters. They always take in the origin, where the load rests on its pan.
+pub fn Load.bounds(self) -> Bounds {
+  var left = 0, top = 0, right = 0, bottom = 0
+  for mark in @marks {
+    for corner in mark.outline {
+      left = min(left, corner.x)
+      right = max(right, corner.x)
+      top = min(top, corner.y)
+      bottom = max(bottom, corner.y)
+    }
+  }
+
+  in_steps = Bounds { left: F64(left), top: F64(top), right: F64(right), bottom: F64(bottom) }
+  in_steps / F64(steps_per_mm)
+}
+
+// SVG path data in steps of the grid, so the corners that are drawn are the ones that were weighed.
+pub fn Load.path(self) -> Text {
+  var path = ""
+  for mark in @marks {
+    add_polygon(edit path, mark.outline)
+
+    // Shapes all run clockwise, so a hole has to run the other way to be left unfilled.
+    for hole in mark.holes { add_polygon(edit path, hole.reversed()) }
+  }
+
+  path
+}
+
+fn add_polygon(edit path: Text, corners: [Corner]) {
+  var pen = corners.first() else return
+  path.add("M{pen.x},{pen.y}l")
+  for corner in corners[1..] {
+    path.add(" {corner.x - pen.x},{corner.y - pen.y}")
+    pen = corner
+  }
+
+  path.add("z")
+}
