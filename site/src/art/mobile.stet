@@ -1,0 +1,110 @@
+// Hangs the loads from their beams. Lengths are in millimeters, from the pivot of the top beam.
+import ../design/design { Answer, Tier }
+import ../design/percent { between }
+import ../geometry { Bounds, Place, Point, ratio }
+import ../rules/ink { ink_per_square_mm, steps_per_mm }
+import ../rules/load { Load }
+import ./fittings
+import ./picture { Paint, Part, Piece, placed }
+
+// The measurements of one beam. Its arms are equal, and its pans hang `drop` below it.
+pub data Rig { arm: F64, drop: F64, pan: F64, bounds: Bounds }
+pub Rig is vector
+
+// A beam is never smaller than this, so that a plume can be seen to draw in beneath it.
+const shortest_arm = 40.0
+const shortest_drop = 128.0
+
+// Makes room on each beam for its fully grown answer.
+pub fn rigs_for(tiers: [Tier], heart: Load, answers: [Load]) -> List<Rig> {
+  var rigs = List<Rig>()
+  for i, tier in tiers {
+    pan = 10 + 0.42 * ratio(answers[i].ink, ink_per_square_mm).sqrt()
+    below = rigs.last() else Rig { arm: 0, drop: 0, pan, bounds: in_pan(heart, pan) }
+
+    // These two are measured from the height of the pans, which is the same for every beam.
+    left = below.bounds.moved(Point(0, -below.drop))
+    twin = Bounds { ..left, left: -left.right, right: -left.left }
+    right = if tier.answer == :twin { twin } else { in_pan(answers[i], pan) }
+    arm = max(shortest_arm, (left.right - right.left) * between(0.58, 0.28, tier.closeness))
+    stout = fittings.stoutness(arm)
+    drop = max(shortest_drop, 20 * stout - min(left.top, right.top))
+    bounds = Bounds { left: -arm, right: arm }.padded(13 * stout)
+      .joined(left.moved(Point(-arm, drop)))
+      .joined(right.moved(Point(arm, drop)))
+    rigs.push(Rig { arm, drop, pan, bounds })
+  }
+
+  rigs
+}
+
+fn in_pan(load: Load, pan: F64) -> Bounds {
+  load.bounds().joined(Bounds { left: -1.03, right: 1.03, bottom: 0.9 } * pan)
+}
+
+// One beam at one moment. `path` draws as much of its answer as has grown.
+pub data Hanging { rig: Rig, answer: Answer, path: Text, tilt: Int = 0 }
+
+pub data Mobile {
+  pieces: List<Piece>,
+  // Where each beam's answer rests.
+  pans: List<Point>,
+  // Where Anubis holds the first beam.
+  grip: Point,
+}
+
+fn Mobile.moved(self, by: Point) -> Mobile {
+  Mobile {
+    pieces: placed(@pieces, Place { at: by }),
+    pans: @pans.map(pan => pan + by),
+    grip: @grip + by,
+  }
+}
+
+// The first heart is held `lift` above its pan.
+pub fn hang(heart: Str, beams: [Hanging], lift: F64 = 0) -> Mobile {
+  require beams.size > 0
+
+  top = beams[beams.size - 1]
+  rig = top.rig
+
+  // A long beam turns through less of an angle, so that its pans stay off the floor.
+  turn = Place { angle: ratio(-top.tilt, 100).to_radians() / fittings.stoutness(rig.arm).powi(2) }
+  end = turn.apply(Point(rig.arm, 0))
+  to_pan = Point(0, rig.drop)
+  load = if beams.size == 1 {
+    pieces = placed(loaded_pan(rig, :heart, heart, lift), Place { at: to_pan })
+    Mobile { pieces, pans: [], grip: end + turn.apply(fittings.grip_of(rig.arm)) }
+  } else {
+    lower = beams[..beams.size - 1]
+    on_cord(hang(heart, lower, lift: lift), rig.drop - lower[lower.size - 1].rig.drop, rig)
+  }
+
+  answer = match top.answer {
+    :plume => placed(loaded_pan(rig, :plume, top.path, 0), Place { at: end + to_pan })
+    :heart => placed(loaded_pan(rig, :heart, top.path, 0), Place { at: end + to_pan })
+    :twin => placed(load.pieces, Place { at: end, is_mirrored: true })
+  }
+
+  var mobile = load.moved(-end)
+  mobile.pieces.append(answer + placed(fittings.beam(rig.arm), turn))
+  mobile.pans.push(end + to_pan)
+  mobile
+}
+
+fn on_cord(mobile: Mobile, length: F64, rig: Rig) -> Mobile {
+  hung = mobile.moved(Point(0, length))
+  Mobile { ..hung, pieces: fittings.cord(length, fittings.stoutness(rig.arm)) + hung.pieces }
+}
+
+// A pan is printed in the other ink than its load, so it hides none of what's weighed.
+fn loaded_pan(rig: Rig, part: Part, path: Str, lift: F64) -> List<Piece> {
+  (paint, pan_paint) = if part == :heart {
+    (Paint.pink, Paint.blue)
+  } else {
+    (Paint.blue, Paint.pink)
+  }
+
+  place = Place { at: Point(0, -lift), scale: ratio(1, steps_per_mm) }
+  fittings.pan(rig.pan, rig.drop, pan_paint) + [Piece { path, paint, place, part }]
+}

@@ -1,0 +1,19 @@
+import ../design/design { Design }
+
+test "every pan hangs at one height, and every load is inside the bounds" (design: Design) {
+  ornament = Ornament.of(design.tiers)
+  (mobile, bounds) = (ornament.mobile(), ornament.bounds().padded(1e-6))
+  for i, pan in mobile.pans {
+    expect pan.y.is_near(mobile.pans[0].y, 1e-6)
+    if design.tiers[i].answer == :twin { continue }
+    expect bounds.joined(ornament.answers[i].bounds().moved(pan)) == bounds
+  }
+}
+
+test "a twin is the mirror image of the pair that it answers" {
+  pieces = Ornament.of([Tier {}, Tier { answer: :twin }]).mobile().pieces
+  [heart, plume, twin_heart, twin_plume] =
+    pieces.filter(it => it.part is :heart | :plume) else panic("there should be four loads")
+  expect twin_heart.path == heart.path and twin_heart.place.at == heart.place.at.mirrored()
+  expect twin_plume.path == plume.path and twin_plume.place.is_mirrored
+}
