@@ -1,3 +1,4 @@
+import ./art/hall { Hall }
 import ./art/ornament { Ornament }
 import ./art/picture { Ink }
 import ./design/design { Design }
@@ -5,7 +6,8 @@ import ./views/press { Grain, GrainPattern, Pieces, Plate }
 
 view Page() {
   ornament = Ornament.of(Design {}.tiers)
-  frame = ornament.bounds().padded(20)
+  hall = Hall.around(ornament.rigs())
+  frame = hall.frame
 
   <svg
     viewBox="{frame.left} {frame.top} {frame.width()} {frame.height()}"
@@ -15,7 +17,7 @@ view Page() {
     <GrainPattern width={100} height={100} strength={0.8}/>
     for ink in Ink.all {
       <Plate ink={ink} slip={0.5}>
-        <Pieces pieces={ornament.mobile().pieces} ink={ink}/>
+        <Pieces pieces={hall.pieces(ornament.mobile())} ink={ink}/>
         <Grain over={frame}/>
       </Plate>
     }

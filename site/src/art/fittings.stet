@@ -57,14 +57,14 @@ pub fn cord(length: F64, scale: F64) -> List<Piece> {
 // A bowl around the origin, on two cords that meet `drop` above it.
 pub fn pan(radius: F64, drop: F64, paint: Paint) -> List<Piece> {
   scale = radius / 26
-  (hook, rim) = (Point(0, -drop / scale), Point(24.5, 2))
+  (hook, rim) = (Point(0, -drop / scale), Point(24.5, -7))
   knot = hook + Point(0, 11)
   bowl = [
     line(paint, 0.55, "M{xy(rim.mirrored())}L{xy(knot)}L{xy(rim)}M{xy(knot)}L{xy(hook)}"),
     fill(paint, disc(knot, 2.2)),
-    line(paint, 1.3, "M-26,2.6H-6M6,2.6H26"),
-    fill(paint, "M-24.5,4.6H24.5C19,11 9,13 0,13C-9,13 -19,11 -24.5,4.6z"),
+    line(paint, 1.3, "M-26,-6.6H26"),
+    fill(paint, "M-24.5,-4.6H24.5C19,3 9,5 0,5C-9,5 -19,3 -24.5,-4.6z"),
   ]
-  tassel = placed(lotus, Place { at: Point(0, 13), angle: pi, scale: 0.9 })
+  tassel = placed(lotus, Place { at: Point(0, 5), angle: pi, scale: 0.9 })
   placed(tassel + bowl, Place { scale })
 }

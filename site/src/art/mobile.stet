@@ -12,7 +12,7 @@ pub data Rig { arm: F64, drop: F64, pan: F64, bounds: Bounds }
 pub Rig is vector
 
 // A beam is never smaller than this, so that a plume can be seen to draw in beneath it.
-const shortest_arm = 40.0
+const shortest_arm = 46.0
 const shortest_drop = 128.0
 
 // Makes room on each beam for its fully grown answer.
@@ -39,7 +39,7 @@ pub fn rigs_for(tiers: [Tier], heart: Load, answers: [Load]) -> List<Rig> {
 }
 
 fn in_pan(load: Load, pan: F64) -> Bounds {
-  load.bounds().joined(Bounds { left: -1.03, right: 1.03, bottom: 0.9 } * pan)
+  load.bounds().joined(Bounds { left: -1.03, right: 1.03, bottom: 0.6 } * pan)
 }
 
 // One beam at one moment. `path` draws as much of its answer as has grown.

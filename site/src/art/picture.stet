@@ -3,7 +3,7 @@ import ../geometry { Place, Point }
 
 pub table Ink | rgb: (Int, Int, Int) {
   pink        | (255, 72, 176)
-  blue        | (48, 104, 214)
+  blue        | (62, 108, 226)
 }
 
 // How much of each ink a piece lays down, in percent. With none it leaves that ink as it was, and

@@ -13,12 +13,12 @@ import ./plume { Plume, Quill, Vane }
 const stride = 0.48
 const clearance = 0.62
 const quill_width = 0.5
-const barb_width = 0.33
+const barb_width = 0.3
 
 const strides_between_barbs = 3
 
 // The share of a vane that's ink, roughly.
-const coverage = 0.2
+const coverage = 0.18
 
 // `age` is how far from the root the ink has to travel to get here.
 data Stroke { age: F64, shape: Shape }
@@ -54,11 +54,11 @@ pub fn strokes_of(plume: Plume, ink: Int) -> List<Shape> {
   dresser.strokes.map(stroke => stroke.shape)
 }
 
-// Barbs are about 1.7 mm apart. A great plume's are a little coarser, to be seen from further off.
+// Barbs are about 1.9 mm apart. A great plume's are a little coarser, to be seen from further off.
 fn pitch_for(ink: Int, vane_area: F64) -> F64 {
   square_mm = max(ratio(ink, ink_per_square_mm), 150)
   mm_per_unit = (square_mm / (coverage * vane_area)).sqrt()
-  1.7 * (square_mm / 1500).pow(0.28) / mm_per_unit
+  1.9 * (square_mm / 1500).pow(0.28) / mm_per_unit
 }
 
 // How wide a vane is at this share of the way up its quill, where 1 is about its widest.

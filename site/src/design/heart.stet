@@ -19,7 +19,7 @@ fn Punch.hole(self) -> Hole {
 
 pub data Heart {
   outline: Outline = Cut.plump.outline(),
-  size: Percent = 45,
+  size: Percent = 55,
   pattern: Pattern = :solid,
   motif: Motif = :bead,
   spacing: Percent = 40,

@@ -31,8 +31,8 @@ pub view GrainPattern(width: F64, height: F64, strength: F64) {
     preserveAspectRatio="none"
   >
     <g stroke="white" stroke-linecap="round" stroke-opacity={strength}>
-      <path d={fine_flecks} stroke-width="3.6"/>
-      <path d={coarse_flecks} stroke-width="6"/>
+      <path d={fine_flecks} stroke-width="3"/>
+      <path d={coarse_flecks} stroke-width="5"/>
     </g>
   </pattern>
 }
