@@ -1,25 +1,28 @@
-import ./art/hall { Hall }
-import ./art/ornament { Ornament }
-import ./art/picture { Ink }
-import ./design/design { Design }
-import ./views/press { Grain, GrainPattern, Pieces, Plate }
+import ./scene
+import ./views/ledger { Ledger }
+import ./views/stage { Stage }
 
 view Page() {
-  ornament = Ornament.of(Design {}.tiers)
-  hall = Hall.around(ornament.rigs())
-  frame = hall.frame
+  <div class="studio light">
+    <header>
+      <h1>
+        <span class="heart">"A Heart’s Worth"</span> " of " <span class="plume">"Feathers"</span>
+      </h1>
+    </header>
+    <main>
+      <section class="easel" aria-label="The scales">
+        <Stage/>
+        <Lifter/>
+        <Ledger/>
+      </section>
+    </main>
+  </div>
+}
 
-  <svg
-    viewBox="{frame.left} {frame.top} {frame.width()} {frame.height()}"
-    role="img"
-    aria-label="The scales"
-  >
-    <GrainPattern width={100} height={100} strength={0.8}/>
-    for ink in Ink.all {
-      <Plate ink={ink} slip={0.5}>
-        <Pieces pieces={hall.pieces(ornament.mobile())} ink={ink}/>
-        <Grain over={frame}/>
-      </Plate>
-    }
-  </svg>
+view Lifter() {
+  live is_lifted = scene.weighing.is_lifted
+
+  <button class="lifter" class.primary={@is_lifted} on.click={scene.set_lifted(not @is_lifted)}>
+    if @is_lifted { "Set the heart on the scales" } else { "Lift the heart" }
+  </button>
 }

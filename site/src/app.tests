@@ -1,7 +1,42 @@
-import test_tabs { css, open_tab }
+import test_tabs { css, open_blank_tab, open_tab, wait }
+import ./reading { area_of, beam_angle, figures, is_balanced, open_settled, settle }
 
-test "the heart is printed in pink alone, and the plume in blue" with test_tabs {
+with test_tabs
+
+test "the heart is printed in pink alone, and the plume in blue" {
   tab = open_tab("/")
   expect tab.count(css("[data-part=heart], [data-part=plume]")) == 2
   expect tab.count(css("[data-ink=pink] [data-part=heart], [data-ink=blue] [data-part=plume]")) == 2
+}
+
+test "the heart's pan drops, and the plume grows until the beam is level" {
+  tab = open_tab("/")
+  expect area_of(tab, "plume") == 0 and figures(tab) == [0.0, 0.0]
+  wait(1500ms)
+  expect beam_angle(tab) < -4 and tab.is_visible("Growing")
+  expect 0 < area_of(tab, "plume") < area_of(tab, "heart")
+  expect (figures(tab)[0] - area_of(tab, "heart")).abs() < 0.01
+  expect (figures(tab)[1] - area_of(tab, "plume")).abs() < 0.01
+  settle()
+  expect is_balanced(tab)
+}
+
+test "lifting the heart empties the scales, and setting it down fills them again" {
+  tab = open_settled()
+  tab.click("Lift the heart")
+  wait(700ms)
+  expect beam_angle(tab) > 0 and tab.is_visible("Drawing in")
+  settle()
+  expect area_of(tab, "plume") == 0 and beam_angle(tab) == 0
+  tab.click("Set the heart on the scales")
+  settle()
+  expect is_balanced(tab)
+}
+
+test "with reduced motion, the scales settle at once" {
+  tab = open_blank_tab()
+  tab.set_reduced_motion(true)
+  tab.visit("/")
+  wait(700ms)
+  expect is_balanced(tab)
 }

@@ -26,3 +26,22 @@ pub fn signed_area(polygon: [Point]) -> F64 {
 
   area
 }
+
+// The square millimeters that a heart's or a plume's path data fills, read back from its text.
+pub fn area_of_path(path: Str) -> F64 {
+  var area = 0.0
+  for subpath in path.split('z') {
+    var pen = Point(0, 0), polygon = List<Point>()
+    for step in subpath.replace("M", "").replace("l", "").words() {
+      (x, some(y)) = step.cut(',') else panic("a step has two numbers")
+      pen += Point(number(x), number(y))
+      polygon.push(pen)
+    }
+
+    area += signed_area(polygon)
+  }
+
+  area / 10_000
+}
+
+pub fn number(text: Str) -> F64 { text.to_float() else panic("that isn't a number") }

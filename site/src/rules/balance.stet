@@ -59,6 +59,12 @@ pub fn Scales.weigh(edit self, heart: Size, are_twins: [Bool], settles_in: Size)
   self = Scales { heart, beams, are_twins, ms_to_settle: settles_in }
 }
 
+// Takes down all but the first `count` beams.
+pub fn Scales.keep_beams(edit self, count: Size) {
+  @beams.truncate(count)
+  @are_twins.truncate(count)
+}
+
 // With the last claim on Scales, this one says that every edit settles back into balance on time,
 // however that time is cut into frames.
 pub fn Scales.pass_time(edit self, ms: Size) {

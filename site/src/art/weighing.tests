@@ -1,0 +1,52 @@
+import ../design/design { Design }
+import ../geometry { nearest }
+import ../helpers { area_of_path }
+
+// For each beam, the angle that it's drawn at and how much more ink is drawn
+// on its left than on its right. A beam's pieces are its load's, its answer's and then its own.
+fn as_drawn(weighing: Weighing) -> List<(F64, Int)> {
+  var inks = List<Int>(), beams = List<(F64, Int)>()
+  for piece in weighing.mobile().pieces {
+    if piece.part is :heart | :plume { inks.push(nearest(area_of_path(piece.path) * 20_000)) }
+    if piece.part != :beam { continue }
+    (some(right), some(left)) = (inks.pop(), inks.pop()) else panic("a beam has two sides")
+    inks.push(left + right)
+    beams.push(
+      (piece.place.angle, if piece.place.is_mirrored { right - left } else { left - right })
+    )
+  }
+
+  beams
+}
+
+fn settled(tiers: [Tier]) -> Weighing {
+  var weighing = Weighing.of(tiers)
+  weighing.set_lifted(false)
+  weighing.pass_time(lowering_ms)
+  weighing.pass_time(growing_ms)
+  weighing
+}
+
+test "a beam is drawn level just when equal ink is drawn on it" (from: Design, to: Design, ms: u8) {
+  var weighing = settled(from.tiers)
+  weighing.redesign(to.tiers)
+  weighing.pass_time(ms)
+  for (angle, excess) in as_drawn(weighing) {
+    expect (angle == 0) == (excess == 0) and (angle < 0) == (excess > 0)
+  }
+
+  weighing.pass_time(growing_ms)
+  expect weighing.is_at_rest()
+  expect as_drawn(weighing).all(((angle, excess)) => angle == 0 and excess == 0)
+  expect weighing.mobile() == weighing.ornament.mobile()
+}
+
+test "the beams keep their size while the plume is held" {
+  var weighing = settled([Tier {}])
+  before = weighing.mobile().pans
+  weighing.redesign([Tier { closeness: 0 }])
+  weighing.pass_time(5000, is_held: true)
+  expect weighing.mobile().pans == before
+  weighing.pass_time(5000)
+  expect weighing.mobile().pans[0].x > before[0].x
+}

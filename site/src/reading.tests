@@ -1,0 +1,38 @@
+// Reads figures and drawings back from the page.
+import test_tabs { BrowserTab, css, open_tab, wait }
+import ./helpers { area_of_path, number }
+
+// A page whose first weighing is over.
+pub fn open_settled() -> BrowserTab {
+  tab = open_tab("/")
+  tab.set_frame_rate(5)
+  settle()
+  tab
+}
+
+pub fn settle() { wait(6s) }
+
+pub fn path_of(tab: BrowserTab, part: Str) -> Text {
+  tab.attribute(css("#stage [data-part={part}]"), "d") else panic("a path has data")
+}
+
+pub fn area_of(tab: BrowserTab, part: Str) -> F64 { area_of_path(path_of(tab, part)) }
+
+// In degrees, and negative when the heart's end is down.
+pub fn beam_angle(tab: BrowserTab) -> F64 {
+  transform = tab.attribute(css("#stage [data-ink=blue] [data-part=beam]"), "transform") else ""
+  number((transform.cut_text("rotate(").1 else "").cut(')').0)
+}
+
+pub fn figures(tab: BrowserTab) -> List<F64> {
+  tab.texts(css(".ledger b")).map(text => number(text.replace(",", "").replace(" mm²", "")))
+}
+
+// Whether a lone beam is level, with equal ink drawn on it, and the ledger agrees.
+pub fn is_balanced(tab: BrowserTab) -> Bool {
+  area = area_of(tab, "heart")
+  area == area_of(tab, "plume")
+    and beam_angle(tab) == 0
+    and tab.texts(css(".verdict")) == ["Level"]
+    and figures(tab).count(figure => (figure - area).abs() < 0.01) == 2
+}
