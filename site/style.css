@@ -60,3 +60,28 @@ h1 .heart { color: #e82492; }
 
 .verdict { padding: 0.2rem 0; text-align: center; color: var(--violet); border: 1px dashed; border-radius: 1rem; }
 .verdict.level { color: var(--paper); background: var(--violet); border: 1px solid var(--violet); }
+
+/* The tools */
+
+.toolbar { display: flex; }
+
+.tools { flex: none; width: 22.5rem; display: flex; flex-direction: column; }
+.tools p { margin: 0; font: italic 1.05rem/1.3 var(--font-heading); }
+
+#bench { flex: none; align-self: center; width: min(100%, 38dvh); aspect-ratio: 1; background: var(--paper); border-radius: 50%; overflow: visible; touch-action: none; user-select: none; }
+#bench > path, .emblem { fill: var(--pink); fill-rule: evenodd; }
+
+.handle { fill: var(--blue); stroke: var(--paper); stroke-width: 0.025; outline: none; cursor: grab; }
+.handle:hover, .handle:focus-visible { fill: var(--paper); stroke: var(--violet); stroke-width: 0.05; }
+
+.choices { display: grid; grid-auto-flow: column; grid-auto-columns: minmax(0, 1fr); grid-template-columns: none; gap: 0.35rem; margin: 0; padding: 0; border: 0; }
+.choices legend { margin-bottom: 0.35rem; padding: 0; }
+.choices legend, .slider span { font-size: 0.72rem; font-weight: 600; letter-spacing: 0.1em; text-transform: uppercase; }
+.choices button { flex-direction: column; gap: 0.15rem; height: auto; padding: 0.35rem 0.1rem; font-size: 0.8rem; color: inherit; background: none; border: 1px solid var(--rule); box-shadow: none; }
+.choices button:hover { background: var(--paper); }
+.choices button[aria-pressed="true"] { background: var(--paper); border-color: var(--violet); box-shadow: inset 0 0 0 1px var(--violet); }
+
+.emblem { width: 2.4rem; height: 2.3rem; }
+
+.slider { display: grid; grid-template-columns: 6.2rem 1fr; align-items: center; }
+.slider input { width: 100%; accent-color: var(--violet); }

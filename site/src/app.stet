@@ -1,13 +1,22 @@
+import widgets/shortcuts { Listener }
 import ./scene
+import ./views/heart_panel { HeartPanel }
 import ./views/ledger { Ledger }
 import ./views/stage { Stage }
+import ./views/toolbar { Toolbar }
 
 view Page() {
-  <div class="studio light">
+  var keys = Listener()
+
+  <div
+    class="studio light"
+    on.keydown={if @keys.press(event, toolbar.commands) is some(shortcut) { toolbar.run(shortcut) }}
+  >
     <header>
       <h1>
         <span class="heart">"A Heart’s Worth"</span> " of " <span class="plume">"Feathers"</span>
       </h1>
+      <Toolbar/>
     </header>
     <main>
       <section class="easel" aria-label="The scales">
@@ -15,6 +24,7 @@ view Page() {
         <Lifter/>
         <Ledger/>
       </section>
+      <aside class="tools"><HeartPanel/></aside>
     </main>
   </div>
 }

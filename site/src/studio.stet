@@ -1,4 +1,83 @@
-// The design that's being worked on.
+// The design that's being worked on. A drag is a run of previews, which is saved, and can be
+// undone, as one step.
+import storage
+import extra/undo { History }
 import ./design/design { Design }
+import ./design/heart { Heart }
 
-pub var design = Design {}
+live saved = storage.slot("design", Design {}, on.outside_change: adopt_saved())
+
+pub var design = @saved.value
+var history = History<Design>.new()
+
+// The design as it was before the edit that's under way.
+var before_edit: Design? = none
+
+// The pointer that's making that edit.
+pub var dragger: Int? = none
+
+pub live can_undo = @history.can_undo()
+pub live can_redo = @history.can_redo()
+
+pub live heart = @design.tiers[0].heart
+
+pub fn preview(make_change: fn(edit Design)) {
+  if @before_edit is none { @before_edit = @design }
+  make_change(edit @design)
+}
+
+pub fn preview_heart(make_change: fn(edit Heart)) {
+  preview(it => make_change(edit it.tiers[0].heart))
+}
+
+pub fn finish() {
+  @dragger = none
+  before = @before_edit.take() else return
+  if before == @design { return }
+  @history.record(before)
+  @saved.set(@design)
+}
+
+pub fn cancel() {
+  @dragger = none
+  @design = @before_edit.take() else return
+}
+
+pub fn change(make_change: fn(edit Design)) {
+  finish()
+  preview(make_change)
+  finish()
+}
+
+// Returns false for a second finger, or for any but the main button.
+pub fn begin_drag(event: PointerEvent) -> Bool {
+  if event.button != 0 or (@dragger is some(id) and id != event.id) { return false }
+  finish()
+  @dragger = event.id
+  true
+}
+
+pub fn end_drag(event: PointerEvent) {
+  if @dragger == event.id { finish() }
+}
+
+pub fn cancel_drag(event: PointerEvent) {
+  if @dragger == event.id { cancel() }
+}
+
+pub fn undo() {
+  finish()
+  if @history.undo(edit @design) { @saved.set(@design) }
+}
+
+pub fn redo() {
+  finish()
+  if @history.redo(edit @design) { @saved.set(@design) }
+}
+
+// Another tab has saved. Undoing from here would erase its work.
+fn adopt_saved() {
+  cancel()
+  @history.clear()
+  @design = @saved.value
+}

@@ -54,11 +54,13 @@ pub fn placed(pieces: [Piece], place: Place) -> List<Piece> {
 }
 
 // A point, as it's written in path data.
-pub fn xy(point: Point) -> Text { "{point.x.round_to(2)},{point.y.round_to(2)}" }
+pub fn xy(point: Point) -> Text { "{point.x.round_to(3)},{point.y.round_to(3)}" }
+
+pub fn polygon(points: [Point]) -> Text { "M{points.map(xy).join(" ")}z" }
 
 pub fn disc(center: Point, radius: F64) -> Text {
   half = "a{xy(Point(radius, radius))} 0 0 1 "
-  across = Point(2 * radius.round_to(2), 0)
+  across = Point(2 * radius.round_to(3), 0)
   "M{xy(center - across / 2)}{half}{xy(across)}{half}{xy(-across)}z"
 }
 

@@ -1,0 +1,46 @@
+import ../design/percent { Percent }
+import ../studio
+
+// `on.slide` should preview its change, which becomes one step when the slider is let go.
+pub view Slider(label: Str, setting: Percent, on.slide: Percent, least: Int = 0, most: Int = 100) {
+  <label class="slider">
+    <span>{label}</span>
+    <input
+      type="range"
+      min={least}
+      max={most}
+      value={setting}
+      on.input={on.slide(value)}
+      on.change={studio.finish()}
+    />
+  </label>
+}
+
+// A row of buttons, of which one may be chosen. What `on.choose` previews becomes one step.
+pub view Choices<T: Equal + Copy + Owned>(
+  label: Str,
+  items: [T],
+  chosen: T?,
+  on.choose: T,
+  face: view(T),
+) {
+  <fieldset class="choices">
+    <legend>{label}</legend>
+    for i, item in items key i {
+      <button
+        aria-pressed={chosen == item}
+        on.click={
+          on.choose(item)
+          studio.finish()
+        }
+      >
+        face(item)
+      </button>
+    }
+  </fieldset>
+}
+
+// A small picture of a path that reaches about one unit from the origin.
+pub view Emblem(path: Str) {
+  <svg class="emblem" viewBox="-1.25 -1.2 2.5 2.4" aria-hidden="true"><path d={path}/></svg>
+}

@@ -1,0 +1,108 @@
+import ../art/picture { polygon }
+import ../design/heart { Heart, bench_reach }
+import ../design/outline { Cut, Handle }
+import ../geometry { Point }
+import ../studio
+import ./controls { Choices, Emblem, Slider }
+
+// How near to a handle a press has to be, and how far an arrow key moves one.
+const grasp = 0.3
+const nudge = 0.03
+
+pub view HeartPanel() {
+  live cut = Cut.all.first_where(it => it.outline() == studio.heart.outline)
+
+  <p>"Drag the blue beads to shape the heart. The plumper it is, the more plume it earns."</p>
+  <Shaper/>
+  <Choices
+    label="Start from"
+    items={Cut.all}
+    chosen={@cut}
+    on.choose={studio.preview_heart(it => it.outline = value.outline())}
+  >
+    view face(choice) {
+      <Emblem path={polygon(choice.outline().points())}/>
+      {choice.label}
+    }
+  </Choices>
+  <Slider
+    label="Size"
+    setting={studio.heart.size}
+    on.slide={studio.preview_heart(it => it.size = value)}
+  />
+}
+
+view Shaper() {
+  var held = Handle.cleft
+
+  fn grab(event: PointerEvent) {
+    (outline, point) = (studio.heart.outline, on_bench(event))
+    handle = Handle.all.min_by(it => outline.position(it).distance(point)) else return
+    if outline.position(handle).distance(point) < grasp and studio.begin_drag(event) {
+      @held = handle
+    }
+  }
+
+  fn drag(event: PointerEvent) {
+    handle = @held
+    if studio.dragger == event.id {
+      studio.preview_heart(it => it.outline.move(handle, on_bench(event)))
+    }
+  }
+
+  <Bench
+    role="group"
+    aria-label="The heart’s handles"
+    on.pointerdown={grab(event)}
+    on.pointermove={drag(event)}
+    on.pointerup={studio.end_drag(event)}
+    on.pointercancel={studio.cancel_drag(event)}
+  >
+    for handle in Handle.all {
+      at = studio.heart.outline.position(handle)
+      <circle
+        class="handle"
+        cx={at.x}
+        cy={at.y}
+        r="0.075"
+        tabindex="0"
+        role="button"
+        aria-label="Move the {handle.name} with the arrow keys"
+        on.keydown={nudge_handle(handle, event)}
+      />
+    }
+  </Bench>
+}
+
+fn nudge_handle(handle: Handle, event: KeyEvent) {
+  step = arrow_of(event) else return
+  event.prevent_default()
+  studio.preview_heart(it => it.outline.move(handle, it.outline.position(handle) + step * nudge))
+  studio.finish()
+}
+
+pub fn arrow_of(event: KeyEvent) -> Point? {
+  match event.key {
+    "ArrowLeft" => Point(-1, 0)
+    "ArrowRight" => Point(1, 0)
+    "ArrowUp" => Point(0, -1)
+    "ArrowDown" => Point(0, 1)
+    else => none
+  }
+}
+
+// The heart, large enough to work on.
+pub view Bench(children: view(), ...svg) {
+  <svg id="bench" viewBox="{-bench_reach} {-bench_reach} {2 * bench_reach} {2 * bench_reach}" ...>
+    <path d={heart_path(studio.heart)}/>
+    children()
+  </svg>
+}
+
+pub fn heart_path(heart: Heart) -> Text {
+  polygon(heart.outline.points()) + heart.holes().map(hole => polygon(hole.points())).join("")
+}
+
+pub fn on_bench(event: PointerEvent) -> Point {
+  (Point(event.x / event.width, event.y / event.height) * 2 - 1) * bench_reach
+}

@@ -1,0 +1,31 @@
+import icons { Icon }
+import widgets/shortcuts { Command }
+import ../scene
+import ../studio
+
+pub type Shortcut = undo | redo | cancel
+
+pub const commands: List<Command<Shortcut>> = [
+  Command { id: :undo, label: "Undo", keys: "mod+z" },
+  Command { id: :redo, label: "Redo", keys: "mod+shift+z" },
+  Command { id: :cancel, label: "Cancel the drag", keys: "escape" },
+]
+
+pub fn run(shortcut: Shortcut) {
+  match shortcut {
+    :undo => studio.undo()
+    :redo => studio.redo()
+    :cancel => studio.cancel()
+  }
+}
+
+pub view Toolbar() {
+  <div class="toolbar">
+    <button class="ghost" disabled={not studio.can_undo} on.click={studio.undo()}>
+      <Icon name={icons.undo_2}/>"Undo"
+    </button>
+    <button class="ghost" disabled={not studio.can_redo} on.click={studio.redo()}>
+      <Icon name={icons.redo_2}/>"Redo"
+    </button>
+  </div>
+}
