@@ -4,7 +4,7 @@
 
 :root {
   color-scheme: light;
-  --paper: #fbf4e4;
+  --paper: #fdf8ec;
   --desk: #efe5cf;
   --rule: #d6c8aa;
   --pink: #ff48b0;
@@ -19,7 +19,7 @@
   --font-heading: "Iowan Old Style", "Palatino Linotype", Palatino, Georgia, "Liberation Serif", serif;
 }
 
-body { background: var(--desk); color: #2c1d5c; }
+body, .studio { background: var(--desk); color: #2c1d5c; }
 
 .heart { color: var(--pink-text); }
 .plume { color: var(--blue-text); }
@@ -49,7 +49,7 @@ h1 .heart { color: #e82492; }
 #stage { width: 100%; height: 100%; background: var(--paper); user-select: none; }
 
 .lifter { position: absolute; top: 1rem; right: 1rem; }
-.lifter:not(.primary) { background: var(--paper); border-color: var(--rule); }
+.lifter:not(.primary) { background: var(--paper); border: 1px solid var(--rule); color: inherit; }
 
 .ledger { list-style: none; margin: 0; padding: 0 1rem 1rem; display: grid; gap: 0.2rem; }
 .ledger li { display: grid; grid-template-columns: 1fr 7rem 1fr; align-items: baseline; gap: 1rem; margin: 0; }
@@ -66,9 +66,15 @@ h1 .heart { color: #e82492; }
 .toolbar { display: flex; }
 
 .tools { flex: none; width: 22.5rem; display: flex; flex-direction: column; }
+.tools [role="tablist"] { flex: none; gap: 0; }
+.tools [role="tab"] { flex: 1; justify-content: center; padding-inline: 0; font: 600 1.1rem var(--font-heading); }
+.tools [role="tab"][aria-selected="true"] { color: var(--violet); }
+.tools [role="tabpanel"] { display: flex; flex-direction: column; gap: 0.7rem; margin: 0 -0.25rem; padding: 0.8rem 0.25rem 0.25rem; overflow-y: auto; }
+.tools [role="tabpanel"] > * { flex: none; margin-block: 0; }
 .tools p { margin: 0; font: italic 1.05rem/1.3 var(--font-heading); }
 
 #bench { flex: none; align-self: center; width: min(100%, 38dvh); aspect-ratio: 1; background: var(--paper); border-radius: 50%; overflow: visible; touch-action: none; user-select: none; }
+#bench.punching { width: min(100%, 31dvh); cursor: crosshair; }
 #bench > path, .emblem { fill: var(--pink); fill-rule: evenodd; }
 
 .handle { fill: var(--blue); stroke: var(--paper); stroke-width: 0.025; outline: none; cursor: grab; }
@@ -84,4 +90,5 @@ h1 .heart { color: #e82492; }
 .emblem { width: 2.4rem; height: 2.3rem; }
 
 .slider { display: grid; grid-template-columns: 6.2rem 1fr; align-items: center; }
-.slider input { width: 100%; accent-color: var(--violet); }
+.slider span { grid-area: 1 / 1; }
+.slider input { grid-area: 1 / 2; width: 100%; accent-color: var(--violet); }

@@ -1,6 +1,6 @@
 import widgets/shortcuts { Listener }
 import ./scene
-import ./views/heart_panel { HeartPanel }
+import ./views/tools { Tools }
 import ./views/ledger { Ledger }
 import ./views/stage { Stage }
 import ./views/toolbar { Toolbar }
@@ -24,7 +24,7 @@ view Page() {
         <Lifter/>
         <Ledger/>
       </section>
-      <aside class="tools"><HeartPanel/></aside>
+      <Tools/>
     </main>
   </div>
 }

@@ -5,6 +5,9 @@ import ./fittings
 import ./mobile { Mobile, Rig }
 import ./picture { Piece, fill, line, placed, xy }
 
+// The view doesn't close in on a small plume, which would hide that it had drawn in.
+const least_room = Bounds { right: 140 }
+
 pub type Hall {
   pub readonly frame: Bounds,
   floor: F64,
@@ -23,7 +26,7 @@ pub fn Hall.around(rigs: [Rig]) -> Hall {
   // He holds a lone beam at his chin. Beside a larger work he's taller, and holds it lower.
   scale = (floor - level_grip.y) / (214 - 10 * F64(rigs.size))
   feet = Point(level_grip.x - anubis.working_distance * scale, floor)
-  everything = top.bounds.joined((anubis.bounds * scale).moved(feet))
+  everything = top.bounds.joined(least_room).joined((anubis.bounds * scale).moved(feet))
   frame = everything.padded(8 * stoutness + 0.02 * everything.width())
   Hall { frame, floor, stoutness, anubis: Place { at: feet, scale }, level_grip }
 }

@@ -23,7 +23,7 @@ pub data Heart {
   pattern: Pattern = :solid,
   motif: Motif = :bead,
   spacing: Percent = 40,
-  openness: Percent = 65,
+  openness: Percent = 85,
   punches: List<Punch> = [],
 }
 

@@ -44,3 +44,10 @@ pub view Choices<T: Equal + Copy + Owned>(
 pub view Emblem(path: Str) {
   <svg class="emblem" viewBox="-1.25 -1.2 2.5 2.4" aria-hidden="true"><path d={path}/></svg>
 }
+
+// Whether the punch and the comb work on both sides at once.
+pub var is_mirrored = true
+
+pub view MirrorSwitch() {
+  <label><input type="checkbox" role="switch" checked={edit @is_mirrored}/>"Mirror"</label>
+}

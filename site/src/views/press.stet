@@ -61,13 +61,9 @@ pub view Pieces(pieces: [Piece], ink: Ink) {
 pub view Plate(ink: Ink, slip: F64, children: view()) {
   shift = if ink == :pink { slip } else { 0.0 }
 
-  <g
-    data-ink={ink.name}
-    transform="translate({shift},{0.6 * shift})"
-    stroke-linecap="round"
-    stroke-linejoin="round"
-    style.mix-blend-mode="multiply"
-  >
-    children()
+  <g data-ink={ink.name} style.mix-blend-mode="multiply">
+    <g transform="translate({shift},{0.6 * shift})" stroke-linecap="round" stroke-linejoin="round">
+      children()
+    </g>
   </g>
 }

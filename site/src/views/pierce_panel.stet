@@ -1,0 +1,66 @@
+import ../art/picture { polygon }
+import ../design/heart { Heart }
+import ../design/percent { Percent }
+import ../design/piercing { Motif, Pattern }
+import ../studio
+import ./controls { Choices, Emblem, MirrorSwitch, Slider }
+import ./heart_panel { Bench, heart_path, on_bench }
+
+var punch_size: Percent = 35
+
+pub view PiercePanel() {
+  <p>"Click the heart to punch a hole, and click the hole to mend it. The plume will draw in."</p>
+  <Bench class="punching" role="img" aria-label="The heart, to punch" on.click={punch(event)}/>
+  <Choices
+    label="Hole"
+    items={Motif.all}
+    chosen={studio.heart.motif}
+    on.choose={studio.preview_heart(it => it.motif = value)}
+  >
+    view face(motif) {
+      <Emblem path={polygon(motif.points().map(point => point * 0.7))}/>
+      {motif.label}
+    }
+  </Choices>
+  <Choices
+    label="Pattern"
+    items={Pattern.all}
+    chosen={studio.heart.pattern}
+    on.choose={studio.preview_heart(it => it.pattern = value)}
+  >
+    view face(pattern) {
+      <Emblem path={heart_path(Heart { pattern, spacing: 65 })}/>
+      {pattern.label}
+    }
+  </Choices>
+  if studio.heart.pattern != :solid {
+    <Slider
+      label="Spacing"
+      setting={studio.heart.spacing}
+      on.slide={studio.preview_heart(it => it.spacing = value)}
+    />
+    <Slider
+      label="Openness"
+      setting={studio.heart.openness}
+      on.slide={studio.preview_heart(it => it.openness = value)}
+    />
+  }
+  <Slider label="Punch size" setting={@punch_size} on.slide={@punch_size = value}/>
+  <div class="row">
+    <MirrorSwitch/>
+    <button class="small end" disabled={studio.heart.punches.is_empty()} on.click={mend_all()}>
+      "Mend all punches"
+    </button>
+  </div>
+}
+
+fn punch(event: PointerEvent) {
+  (size, is_mirrored) = (@punch_size, controls.is_mirrored)
+  studio.preview_heart(it => it.punch(on_bench(event), it.motif, size, is_mirrored))
+  studio.finish()
+}
+
+fn mend_all() {
+  studio.preview_heart(it => it.punches.clear())
+  studio.finish()
+}

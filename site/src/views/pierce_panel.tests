@@ -1,0 +1,49 @@
+import test_tabs { BrowserTab, css }
+import ../reading { area_of, beam_angle, is_balanced, open_settled, settle }
+
+with test_tabs
+
+fn click_at(tab: BrowserTab, x: F64, y: F64) {
+  tab.point_at(css("#bench"), x, y)
+  tab.pointer_down()
+  tab.pointer_up()
+}
+
+test "a pierced heart rises, and the plume draws in" {
+  tab = open_settled()
+  solid = area_of(tab, "plume")
+  tab.click("Pierce")
+  tab.click(each("Net", "Rosette", "Edging", "Dusk"))
+  expect beam_angle(tab) > 0 and tab.is_visible("Drawing in")
+  settle()
+  expect area_of(tab, "plume") < 0.95 * solid and is_balanced(tab)
+}
+
+test "a punch takes away its own area, on both sides unless the mirror is off" {
+  tab = open_settled()
+  tab.type("Size", "100")
+  solid = area_of(tab, "heart")
+  tab.click("Pierce")
+  tab.click("Lozenge")
+  tab.type("Punch size", "20")
+
+  // Its corners are 0.12 of 36 mm from its middle, so it covers 2 × 4.32² mm².
+  lozenge = 37.32
+  click_at(tab, 0.5, -0.4)
+  expect ((solid - area_of(tab, "heart")) - 2 * lozenge).abs() < 0.2
+  click_at(tab, -0.5, -0.4)
+  expect area_of(tab, "heart") == solid
+  tab.click("Mirror")
+  click_at(tab, 0.5, -0.4)
+  expect ((solid - area_of(tab, "heart")) - lozenge).abs() < 0.2
+  tab.click("Mend all punches")
+  settle()
+  expect area_of(tab, "heart") == solid and is_balanced(tab)
+}
+
+test "a click beside the heart leaves nothing to undo" {
+  tab = open_settled()
+  tab.click("Pierce")
+  click_at(tab, 0.8, 0.8)
+  expect tab.is_disabled("Undo")
+}
