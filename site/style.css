@@ -47,6 +47,8 @@ h1 .heart { color: #e82492; }
 }
 
 #stage { width: 100%; height: 100%; background: var(--paper); user-select: none; }
+#stage.combing { cursor: grab; touch-action: none; }
+.comb { fill: none; stroke: var(--violet); stroke-width: 6px; stroke-dasharray: 1.5 5; vector-effect: non-scaling-stroke; opacity: 0.6; }
 
 .lifter { position: absolute; top: 1rem; right: 1rem; }
 .lifter:not(.primary) { background: var(--paper); border: 1px solid var(--rule); color: inherit; }
@@ -87,7 +89,9 @@ h1 .heart { color: #e82492; }
 .choices button:hover { background: var(--paper); }
 .choices button[aria-pressed="true"] { background: var(--paper); border-color: var(--violet); box-shadow: inset 0 0 0 1px var(--violet); }
 
-.emblem { width: 2.4rem; height: 2.3rem; }
+.emblem { width: 2.4rem; height: 2.3rem; overflow: visible; }
+.emblem.quills { fill: none; stroke: var(--blue); stroke-width: 0.11; stroke-linecap: round; }
+.emblem.vane { fill: var(--blue); }
 
 .slider { display: grid; grid-template-columns: 6.2rem 1fr; align-items: center; }
 .slider span { grid-area: 1 / 1; }

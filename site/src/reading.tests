@@ -36,3 +36,10 @@ pub fn is_balanced(tab: BrowserTab) -> Bool {
     and tab.texts(css(".verdict")) == ["Level"]
     and figures(tab).count(figure => (figure - area).abs() < 0.01) == 2
 }
+
+// Begins a stroke down the right side of the first plume, which is `shift` mm from where it starts.
+pub fn comb(tab: BrowserTab, shift: F64) {
+  tab.point_at(css("#stage"), shift + 100, 70)
+  tab.pointer_down()
+  tab.point_at(css("#stage"), shift + 110, 90)
+}

@@ -1,5 +1,6 @@
 // Keeps the scales moving toward the design.
 import ./art/weighing { Weighing }
+import ./combing
 import ./studio
 
 pub var weighing = Weighing.of(studio.design.tiers)
@@ -26,7 +27,7 @@ task settle {
   loop {
     now = await Window.next_frame()
     ms = (now.round() - last_frame.round()).to_int_clamped(0, 60_000)
-    @weighing.pass_time(if skips_motion { 60_000 } else { ms })
+    @weighing.pass_time(if skips_motion { 60_000 } else { ms }, is_held: combing.ring is not none)
     last_frame = now
   }
 }

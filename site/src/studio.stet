@@ -4,6 +4,7 @@ import storage
 import extra/undo { History }
 import ./design/design { Design }
 import ./design/heart { Heart }
+import ./design/plume { Plume }
 
 live saved = storage.slot("design", Design {}, on.outside_change: adopt_saved())
 
@@ -20,6 +21,7 @@ pub live can_undo = @history.can_undo()
 pub live can_redo = @history.can_redo()
 
 pub live heart = @design.tiers[0].heart
+pub live plume = @design.tiers[0].plume
 
 pub fn preview(make_change: fn(edit Design)) {
   if @before_edit is none { @before_edit = @design }
@@ -28,6 +30,10 @@ pub fn preview(make_change: fn(edit Design)) {
 
 pub fn preview_heart(make_change: fn(edit Heart)) {
   preview(it => make_change(edit it.tiers[0].heart))
+}
+
+pub fn preview_plume(make_change: fn(edit Plume)) {
+  preview(it => make_change(edit it.tiers[0].plume))
 }
 
 pub fn finish() {

@@ -62,7 +62,7 @@ fn pitch_for(ink: Int, vane_area: F64) -> F64 {
 }
 
 // How wide a vane is at this share of the way up its quill, where 1 is about its widest.
-fn breadth(vane: Vane, share: F64) -> F64 {
+pub fn breadth(vane: Vane, share: F64) -> F64 {
   up = ((share - 0.14) / 0.88).clamp(0, 1)
   round = (pi * up.pow(1.5)).sin().abs().sqrt()
   match vane {

@@ -22,10 +22,14 @@ fn on_grid(points: [Point], mm_per_unit: F64) -> List<Corner> {
   points.map(point => Corner { x: nearest(point.x * scale), y: nearest(point.y * scale) })
 }
 
-// The shapes, enlarged or reduced together until they have just under this much ink.
-pub fn sized_for(shapes: [Shape], ink: Int) -> List<Mark> {
+// How many millimeters to a unit give the shapes just under this much ink.
+pub fn scale_for(shapes: [Shape], ink: Int) -> F64 {
   trial_ink = shapes.sum(shape => shape.mark(trial_scale).ink())
-  scale = trial_scale * (share_before_drop * F64(ink) / F64(trial_ink)).sqrt()
+  trial_scale * (share_before_drop * F64(ink) / F64(trial_ink)).sqrt()
+}
+
+pub fn sized_for(shapes: [Shape], ink: Int) -> List<Mark> {
+  scale = scale_for(shapes, ink)
   shapes.map(shape => shape.mark(scale))
 }
 

@@ -41,8 +41,8 @@ pub view Choices<T: Equal + Copy + Owned>(
 }
 
 // A small picture of a path that reaches about one unit from the origin.
-pub view Emblem(path: Str) {
-  <svg class="emblem" viewBox="-1.25 -1.2 2.5 2.4" aria-hidden="true"><path d={path}/></svg>
+pub view Emblem(path: Str, ...svg) {
+  <svg class="emblem" viewBox="-1.25 -1.2 2.5 2.4" aria-hidden="true" ...><path d={path}/></svg>
 }
 
 // Whether the punch and the comb work on both sides at once.

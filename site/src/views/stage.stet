@@ -1,6 +1,10 @@
 import ../art/hall { Hall }
 import ../art/picture { Ink }
+import ../combing
 import ../scene
+import ../studio
+import ./controls
+import ./tools
 import ./press { Grain, GrainPattern, Pieces, Plate }
 
 pub view Stage() {
@@ -12,6 +16,11 @@ pub view Stage() {
     viewBox="{@frame.left} {@frame.top} {@frame.width()} {@frame.height()}"
     role="img"
     aria-label="Anubis steadies the scales, with a pink heart in one pan and a blue plume in the other"
+    class.combing={tools.step == :comb}
+    on.pointerdown={combing.begin(event)}
+    on.pointermove={combing.drag(event, controls.is_mirrored)}
+    on.pointerup={studio.end_drag(event)}
+    on.pointercancel={studio.cancel_drag(event)}
   >
     <GrainPattern width={90} height={90} strength={0.7}/>
     for ink in Ink.all {
@@ -19,6 +28,9 @@ pub view Stage() {
         <Pieces pieces={@pieces} ink={ink}/>
         <Grain over={@frame}/>
       </Plate>
+    }
+    if combing.ring is some((center, radius)) {
+      <circle class="comb" cx={center.x} cy={center.y} r={radius}/>
     }
   </svg>
 }

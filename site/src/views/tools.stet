@@ -1,13 +1,22 @@
 import widgets/tabs
+import ./comb_panel { CombPanel }
 import ./heart_panel { HeartPanel }
 import ./pierce_panel { PiercePanel }
+import ../studio
 
 pub table Step | label: Str {
   shape        | "Shape"
   pierce       | "Pierce"
+  comb         | "Comb"
 }
 
 pub var step = Step.shape
+
+// The panel that's going may be in the middle of a drag, and would never hear it end.
+fn go_to(next: Step) {
+  studio.finish()
+  @step = next
+}
 
 pub view Tools() {
   <aside class="tools" aria-label="Tools">
@@ -16,7 +25,7 @@ pub view Tools() {
       aria-label="Steps"
       items={Step.all}
       selected={@step}
-      on.select={@step = value}
+      on.select={go_to(value)}
     >
       view label(choice) { {choice.label} }
     </tabs.Tabs>
@@ -24,6 +33,7 @@ pub view Tools() {
       match @step {
         :shape => <HeartPanel/>
         :pierce => <PiercePanel/>
+        :comb => <CombPanel/>
       }
     </tabs.Panel>
   </aside>
