@@ -96,3 +96,8 @@ h1 .heart { color: #e82492; }
 .slider { display: grid; grid-template-columns: 6.2rem 1fr; align-items: center; }
 .slider span { grid-area: 1 / 1; }
 .slider input { grid-area: 1 / 2; width: 100%; accent-color: var(--violet); }
+
+.beam { display: grid; grid-template-columns: 6.2rem 1fr; align-items: center; gap: 0.4rem 0.5rem; padding: 0.55rem 0.75rem; border: 1px solid var(--rule); border-radius: var(--radius); }
+.beam h2 { margin: 0; font-size: 1.1rem; }
+.beam .slider { grid-column: 1 / -1; }
+.beam legend { position: absolute; clip-path: inset(50%); }

@@ -1,15 +1,17 @@
 // Combs the plume as the pointer is dragged over the stage.
+import ./art/mobile { Pan }
 import ./design/barbs { strokes_of }
 import ./design/comb { Comb }
 import ./geometry { Point }
+import ./rules/ink { steps_per_mm }
 import ./rules/load { scale_for }
 import ./scene
 import ./studio
 
 pub var tool = Comb.sweep
 
-// Where the comb is on the stage, and how many millimeters make one of the plume's units.
-data Stroke { at: Point, scale: F64 }
+// `at` is on the stage, and `scale` is how many millimeters make one of the plume's units.
+data Stroke { pan: Pan, at: Point, scale: F64 }
 
 var stroke: Stroke? = none
 
@@ -27,17 +29,33 @@ pub fn choose(chosen: Comb) { @tool = chosen }
 
 pub fn begin(event: PointerEvent) {
   if scene.weighing.is_lifted or not studio.begin_drag(event) { return }
-  ink = scene.weighing.ornament.answers[0].ink
-  @stroke = Stroke { at: on_stage(event), scale: scale_for(strokes_of(studio.plume, ink), ink) }
+  at = on_stage(event)
+  plumes = scene.mobile.pans.filter(it => studio.design.beams_with(:plume).has(it.beam))
+  pan = plumes.min_by(it => distance_to_plume(it, at)) else panic("the first beam has a plume")
+  studio.select(pan.beam)
+  ink = scene.weighing.ornament.answers[pan.beam].ink
+  @stroke = Stroke { pan, at, scale: scale_for(strokes_of(studio.plume, ink), ink) }
 }
 
 pub fn drag(event: PointerEvent, is_mirrored: Bool) {
   last = @stroke else return
   if studio.dragger != event.id { return }
-  (at, root, in_hand) = (on_stage(event), scene.mobile.pans[0], @tool)
-  (from, to) = ((last.at - root) / last.scale, (at - root) / last.scale)
+  (at, in_hand) = (on_stage(event), @tool)
+  (from, to) = (from_root(last.pan, last.at) / last.scale, from_root(last.pan, at) / last.scale)
   studio.preview_plume(it => in_hand.stroke(edit it, from, to, is_mirrored))
   @stroke = Stroke { ..last, at }
+}
+
+fn from_root(pan: Pan, point: Point) -> Point {
+  if pan.place.is_mirrored { (point - pan.place.at).mirrored() } else { point - pan.place.at }
+}
+
+// In steps of the grid, to the nearest barb.
+fn distance_to_plume(pan: Pan, point: Point) -> F64 {
+  goal = from_root(pan, point) * F64(steps_per_mm)
+  corners = scene.weighing.ornament.answers[pan.beam].marks.map(mark => mark.outline[0])
+  corners.map(corner => Point(F64(corner.x), F64(corner.y)).distance(goal)).min()
+    else F64.infinity()
 }
 
 // The frame is fitted in the middle of the stage's element.

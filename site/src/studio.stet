@@ -2,7 +2,7 @@
 // undone, as one step.
 import storage
 import extra/undo { History }
-import ./design/design { Design }
+import ./design/design { Answer, Design }
 import ./design/heart { Heart }
 import ./design/plume { Plume }
 
@@ -20,8 +20,22 @@ pub var dragger: Int? = none
 pub live can_undo = @history.can_undo()
 pub live can_redo = @history.can_redo()
 
-pub live heart = @design.tiers[0].heart
-pub live plume = @design.tiers[0].plume
+var selected = 0
+
+// The heart and the plume that the tools work on.
+pub live heart = @design.tiers[selected_beam(:heart)].heart
+pub live plume = @design.tiers[selected_beam(:plume)].plume
+
+pub fn selected_beam(kind: Answer) -> Int {
+  if @design.beams_with(kind).has(@selected) { @selected } else { 0 }
+}
+
+pub fn select(beam: Int) { @selected = beam }
+
+pub fn add_beam() {
+  change(it => it.add_beam())
+  @selected = @design.tiers.size - 1
+}
 
 pub fn preview(make_change: fn(edit Design)) {
   if @before_edit is none { @before_edit = @design }
@@ -29,11 +43,13 @@ pub fn preview(make_change: fn(edit Design)) {
 }
 
 pub fn preview_heart(make_change: fn(edit Heart)) {
-  preview(it => make_change(edit it.tiers[0].heart))
+  beam = selected_beam(:heart)
+  preview(it => make_change(edit it.tiers[beam].heart))
 }
 
 pub fn preview_plume(make_change: fn(edit Plume)) {
-  preview(it => make_change(edit it.tiers[0].plume))
+  beam = selected_beam(:plume)
+  preview(it => make_change(edit it.tiers[beam].plume))
 }
 
 pub fn finish() {

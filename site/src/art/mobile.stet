@@ -1,7 +1,7 @@
 // Hangs the loads from their beams. Lengths are in millimeters, from the pivot of the top beam.
 import ../design/design { Answer, Tier }
 import ../design/percent { between }
-import ../geometry { Bounds, Place, Point, ratio }
+import ../geometry { Bounds, Place, Point, origin, ratio }
 import ../rules/ink { ink_per_square_mm, steps_per_mm }
 import ../rules/load { Load }
 import ./fittings
@@ -45,19 +45,21 @@ fn in_pan(load: Load, pan: F64) -> Bounds {
 // One beam at one moment. `path` draws as much of its answer as has grown.
 pub data Hanging { rig: Rig, answer: Answer, path: Text, tilt: Int = 0 }
 
+// Where a beam's answer rests. A twin has its own pan for each one that it mirrors.
+pub data Pan { beam: Int, place: Place }
+
 pub data Mobile {
   pieces: List<Piece>,
-  // Where each beam's answer rests.
-  pans: List<Point>,
+  pans: List<Pan> = [],
   // Where Anubis holds the first beam.
-  grip: Point,
+  grip: Point = origin,
 }
 
-fn Mobile.moved(self, by: Point) -> Mobile {
+fn Mobile.within(self, place: Place) -> Mobile {
   Mobile {
-    pieces: placed(@pieces, Place { at: by }),
-    pans: @pans.map(pan => pan + by),
-    grip: @grip + by,
+    pieces: placed(@pieces, place),
+    pans: @pans.map(pan => Pan { ..pan, place: pan.place.within(place) }),
+    grip: place.apply(@grip),
   }
 }
 
@@ -65,35 +67,33 @@ fn Mobile.moved(self, by: Point) -> Mobile {
 pub fn hang(heart: Str, beams: [Hanging], lift: F64 = 0) -> Mobile {
   require beams.size > 0
 
-  top = beams[beams.size - 1]
+  (lower, top) = (beams[..beams.size - 1], beams[beams.size - 1])
   rig = top.rig
 
   // A long beam turns through less of an angle, so that its pans stay off the floor.
   turn = Place { angle: ratio(-top.tilt, 100).to_radians() / fittings.stoutness(rig.arm).powi(2) }
   end = turn.apply(Point(rig.arm, 0))
-  to_pan = Point(0, rig.drop)
-  load = if beams.size == 1 {
-    pieces = placed(loaded_pan(rig, :heart, heart, lift), Place { at: to_pan })
-    Mobile { pieces, pans: [], grip: end + turn.apply(fittings.grip_of(rig.arm)) }
+  load = if lower.last() is some(below) {
+    on_cord(hang(heart, lower, lift: lift), rig.drop - below.rig.drop, rig)
   } else {
-    lower = beams[..beams.size - 1]
-    on_cord(hang(heart, lower, lift: lift), rig.drop - lower[lower.size - 1].rig.drop, rig)
+    grip = end + turn.apply(fittings.grip_of(rig.arm))
+    Mobile { pieces: loaded_pan(rig, :heart, heart, lift), grip }
   }
 
+  pans: List<Pan> = [Pan { beam: lower.size, place: Place { at: Point(0, rig.drop) } }]
   answer = match top.answer {
-    :plume => placed(loaded_pan(rig, :plume, top.path, 0), Place { at: end + to_pan })
-    :heart => placed(loaded_pan(rig, :heart, top.path, 0), Place { at: end + to_pan })
-    :twin => placed(load.pieces, Place { at: end, is_mirrored: true })
+    :plume => Mobile { pieces: loaded_pan(rig, :plume, top.path, 0), pans }
+    :heart => Mobile { pieces: loaded_pan(rig, :heart, top.path, 0), pans }
+    :twin => load.within(Place { is_mirrored: true })
   }
 
-  var mobile = load.moved(-end)
-  mobile.pieces.append(answer + placed(fittings.beam(rig.arm), turn))
-  mobile.pans.push(end + to_pan)
-  mobile
+  (left, right) = (load.within(Place { at: -end }), answer.within(Place { at: end }))
+  pieces = left.pieces + right.pieces + placed(fittings.beam(rig.arm), turn)
+  Mobile { pieces, pans: left.pans + right.pans, grip: left.grip }
 }
 
 fn on_cord(mobile: Mobile, length: F64, rig: Rig) -> Mobile {
-  hung = mobile.moved(Point(0, length))
+  hung = mobile.within(Place { at: Point(0, length) })
   Mobile { ..hung, pieces: fittings.cord(length, fittings.stoutness(rig.arm)) + hung.pieces }
 }
 
@@ -106,5 +106,6 @@ fn loaded_pan(rig: Rig, part: Part, path: Str, lift: F64) -> List<Piece> {
   }
 
   place = Place { at: Point(0, -lift), scale: ratio(1, steps_per_mm) }
-  fittings.pan(rig.pan, rig.drop, pan_paint) + [Piece { path, paint, place, part }]
+  pieces = fittings.pan(rig.pan, rig.drop, pan_paint) + [Piece { path, paint, place, part }]
+  placed(pieces, Place { at: Point(0, rig.drop) })
 }

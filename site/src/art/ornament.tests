@@ -1,12 +1,16 @@
 import ../design/design { Design }
+import ../geometry { Point }
 
 test "every pan hangs at one height, and every load is inside the bounds" (design: Design) {
   ornament = Ornament.of(design.tiers)
   (mobile, bounds) = (ornament.mobile(), ornament.bounds().padded(1e-6))
-  for i, pan in mobile.pans {
-    expect pan.y.is_near(mobile.pans[0].y, 1e-6)
-    if design.tiers[i].answer == :twin { continue }
-    expect bounds.joined(ornament.answers[i].bounds().moved(pan)) == bounds
+  for pan in mobile.pans {
+    expect pan.place.at.y.is_near(mobile.pans[0].place.at.y, 1e-6)
+    load = ornament.answers[pan.beam].bounds()
+    for corner in [Point(load.left, load.top), Point(load.right, load.bottom)] {
+      at = pan.place.apply(corner)
+      expect bounds.left < at.x < bounds.right and bounds.top < at.y < bounds.bottom
+    }
   }
 }
 

@@ -48,5 +48,5 @@ test "the beams keep their size while the plume is held" {
   weighing.pass_time(5000, is_held: true)
   expect weighing.mobile().pans == before
   weighing.pass_time(5000)
-  expect weighing.mobile().pans[0].x > before[0].x
+  expect weighing.mobile().pans[0].place.at.x > before[0].place.at.x
 }

@@ -5,7 +5,7 @@ import ../rules/load { sized_for }
 import ./barbs { strokes_of }
 import ./heart { Heart }
 import ./percent { Percent }
-import ./plume { Plume }
+import ./plume { Form, Plume }
 
 pub const most_beams = 4
 
@@ -43,3 +43,20 @@ pub data Design { tiers: List<Tier> = [Tier {}] }
   where 1 <= tiers.size <= most_beams and tiers[0].answer == :plume
 
 Design is Json
+
+// The beams that have a heart, or a plume, of their own.
+pub fn Design.beams_with(self, kind: Answer) -> List<Int> {
+  List.filled_by(@tiers.size, i => i).filter(i => i == 0 or @tiers[i].answer == kind)
+}
+
+// Each new beam's plume starts in a form of its own.
+const first_forms: [Form; most_beams] = [:lotus, :fan, :spiral, :lotus]
+
+pub fn Design.add_beam(edit self) {
+  form = first_forms.get(@tiers.size) else return
+  @tiers.push(Tier { plume: form.plume(@tiers[0].plume.vane), heart: @tiers[0].heart })
+}
+
+pub fn Design.remove_beam(edit self) {
+  if @tiers.size > 1 { _ = @tiers.pop() }
+}

@@ -6,6 +6,7 @@ import ../design/plume { FeatherCount, Form, Plume, Vane, most_feathers }
 import ../geometry { Point, ratio }
 import ../studio
 import ./controls { Choices, Emblem, MirrorSwitch, Slider }
+import ./hang_panel { BeamPicker }
 
 table advice(tool: Comb) -> Str {
   :sweep  => "Drag across the plume on the scales, and its feathers follow the comb."
@@ -21,6 +22,7 @@ table sign_of(tool: Comb) -> Str {
 
 pub view CombPanel() {
   <p>{advice(combing.tool)}</p>
+  <BeamPicker kind={:plume}/>
   <Choices label="Comb" items={Comb.all} chosen={combing.tool} on.choose={combing.choose(value)}>
     view face(tool) {
       <Emblem class="quills" path={sign_of(tool)}/>

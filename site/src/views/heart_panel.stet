@@ -4,6 +4,7 @@ import ../design/outline { Cut, Handle }
 import ../geometry { Point }
 import ../studio
 import ./controls { Choices, Emblem, Slider }
+import ./hang_panel { BeamPicker }
 
 // How near to a handle a press has to be, and how far an arrow key moves one.
 const grasp = 0.3
@@ -12,7 +13,11 @@ const nudge = 0.03
 pub view HeartPanel() {
   live cut = Cut.all.first_where(it => it.outline() == studio.heart.outline)
 
-  <p>"Drag the blue beads to shape the heart. The plumper it is, the more plume it earns."</p>
+  <p>
+    "Drag the blue beads to shape the heart."
+    if studio.selected_beam(:heart) == 0 { " The plumper it is, the more plume it earns." }
+  </p>
+  <BeamPicker kind={:heart}/>
   <Shaper/>
   <Choices
     label="Start from"
@@ -25,11 +30,15 @@ pub view HeartPanel() {
       {choice.label}
     }
   </Choices>
-  <Slider
-    label="Size"
-    setting={studio.heart.size}
-    on.slide={studio.preview_heart(it => it.size = value)}
-  />
+  if studio.selected_beam(:heart) == 0 {
+    <Slider
+      label="Size"
+      setting={studio.heart.size}
+      on.slide={studio.preview_heart(it => it.size = value)}
+    />
+  } else {
+    <p>"This heart is an answer, so it takes whatever size brings its beam level."</p>
+  }
 }
 
 view Shaper() {

@@ -4,12 +4,21 @@ import ../design/percent { Percent }
 import ../design/piercing { Motif, Pattern }
 import ../studio
 import ./controls { Choices, Emblem, MirrorSwitch, Slider }
+import ./hang_panel { BeamPicker }
 import ./heart_panel { Bench, heart_path, on_bench }
 
 var punch_size: Percent = 35
 
 pub view PiercePanel() {
-  <p>"Click the heart to punch a hole, and click the hole to mend it. The plume will draw in."</p>
+  <p>
+    "Click the heart to punch a hole, and click that hole to mend it. "
+    if studio.selected_beam(:heart) == 0 {
+      "The plume will draw in."
+    } else {
+      "It swells to keep its weight."
+    }
+  </p>
+  <BeamPicker kind={:heart}/>
   <Bench class="punching" role="img" aria-label="The heart, to punch" on.click={punch(event)}/>
   <Choices
     label="Hole"

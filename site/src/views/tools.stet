@@ -1,5 +1,6 @@
 import widgets/tabs
 import ./comb_panel { CombPanel }
+import ./hang_panel { HangPanel }
 import ./heart_panel { HeartPanel }
 import ./pierce_panel { PiercePanel }
 import ../studio
@@ -8,6 +9,7 @@ pub table Step | label: Str {
   shape        | "Shape"
   pierce       | "Pierce"
   comb         | "Comb"
+  hang         | "Hang"
 }
 
 pub var step = Step.shape
@@ -34,6 +36,7 @@ pub view Tools() {
         :shape => <HeartPanel/>
         :pierce => <PiercePanel/>
         :comb => <CombPanel/>
+        :hang => <HangPanel/>
       }
     </tabs.Panel>
   </aside>

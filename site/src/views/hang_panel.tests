@@ -1,0 +1,80 @@
+import test_tabs { BrowserTab, css, in_row, wait }
+import ../reading { area_of, figures, is_balanced, open_settled, settle }
+
+with test_tabs
+
+fn open_with_beams(added: Int) -> BrowserTab {
+  tab = open_settled()
+  tab.click("Hang")
+  for _ in 0..added { tab.click("Hang it from a larger beam") }
+  tab
+}
+
+// Each figure in the ledger, as a number of first hearts.
+fn in_hearts(tab: BrowserTab) -> List<F64> {
+  all = figures(tab)
+  all.map(figure => (figure / all[0]).round_to(3))
+}
+
+test "a hung pair pulls its beam down until it's answered" {
+  tab = open_with_beams(1)
+  wait(500ms)
+  expect tab.texts(css(".verdict")) == ["Level", "Growing"]
+  settle()
+  expect tab.texts(css(".verdict")) == ["Level", "Level"] and in_hearts(tab) == [1.0, 1, 2, 2]
+}
+
+test "piercing the first heart settles every beam above it" {
+  tab = open_with_beams(3)
+  expect not tab.is_visible("Hang it from a larger beam")
+  tab.click(in_row("Beam 2", "Twin"))
+  tab.click(in_row("Beam 3", "Heart"))
+  solid = figures(tab)[0]
+  tab.click("Pierce")
+  tab.click("Beam 1")
+  tab.click("Net")
+  settle()
+  expect figures(tab)[0] < 0.7 * solid and in_hearts(tab) == [1.0, 1, 2, 2, 4, 4, 8, 8]
+  expect tab.texts(css(".side:last-child small")) == ["Plume", "Twin", "Heart", "Plume"]
+  expect tab.count(css("[data-part=heart]")) == 3 and tab.count(css("[data-part=plume]")) == 3
+}
+
+test "an answering heart keeps its weight when it's pierced, and has no size to set" {
+  tab = open_with_beams(1)
+  tab.click(in_row("Beam 2", "Heart"))
+  settle()
+  before = figures(tab)
+  tab.click("Pierce")
+  tab.click("Net")
+  expect figures(tab) == before
+  tab.click("Shape")
+  expect not tab.is_visible("Size")
+  tab.click("Beam 1")
+  expect tab.is_visible("Size")
+}
+
+test "when the selected beam is taken down, the tools go back to the first" {
+  tab = open_with_beams(1)
+  tab.click(in_row("Beam 2", "Heart"))
+  tab.click("Take down the top beam")
+  plump = area_of(tab, "heart")
+  tab.click("Shape")
+  tab.click("Slender")
+  settle()
+  expect area_of(tab, "heart") < plump and is_balanced(tab)
+}
+
+test "the comb takes the plume that it's put to, even a twin's" {
+  tab = open_with_beams(1)
+  (answer, x, beam) =
+    each(("Plume", 150.0, "Beam 2"), ("Plume", -50.0, "Beam 1"), ("Twin", 60.0, ""))
+  tab.click(in_row("Beam 2", answer))
+  settle()
+  tab.click("Comb")
+  tab.point_at(css("#stage"), x, 130)
+  tab.pointer_down()
+  tab.point_at(css("#stage"), x + 10, 140)
+  tab.pointer_up()
+  expect tab.is_enabled("Shake it out")
+  expect answer == "Twin" or tab.attribute(beam, "aria-pressed") == "true"
+}
