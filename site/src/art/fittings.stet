@@ -39,10 +39,30 @@ pub fn beam(arm: F64) -> List<Piece> {
     }
   }
 
-  pieces.extend([fill(:violet, disc(origin, 6.5)), fill(:paper, disc(origin, 4.8))])
-  pieces.push(fill(:pink, disc(origin, 3.6)))
-  placed(pieces, Place { scale })
+  placed(pieces + boss, Place { scale })
 }
+
+pub const boss: List<Piece> = [
+  fill(:violet, disc(origin, 6.5)),
+  fill(:paper, disc(origin, 4.8)),
+  fill(:pink, disc(origin, 3.6)),
+]
+
+pub const block_pitch = 28
+
+// Blocks in alternate inks, as on the border of a tomb painting. It ends as it begins, in blue.
+pub fn block_band(pairs: Int) -> List<Piece> {
+  length = block_band_length(pairs)
+  block = "h10v4h-10zm{block_pitch},0"
+  [
+    line(:violet, 1, "M0,.5h{length}M0,8.5h{length}"),
+    fill(:blue, "M0,2.5" + block.repeat(pairs + 1)),
+    fill(:pink, "M14,2.5" + block.repeat(pairs)),
+    line(:violet, 0.8, "M12,3" + "v3m14,-3".repeat(2 * pairs)),
+  ]
+}
+
+pub fn block_band_length(pairs: Int) -> Int { block_pitch * pairs + 10 }
 
 // A beaded cord that hangs from the origin.
 pub fn cord(length: F64, scale: F64) -> List<Piece> {

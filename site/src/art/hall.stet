@@ -51,19 +51,12 @@ fn Hall.stand(self) -> List<Piece> {
   placed(post + placed(foot, Place { at: Point(0, height) }) + finial, Place { scale: @stoutness })
 }
 
-// A band of blocks in alternate inks, like the border of a tomb painting.
 fn Hall.pavement(self) -> List<Piece> {
   width = 0.96 * @frame.width()
-  pairs = nearest(width / (28 * @stoutness))
-  start = Point(@frame.center().x - width / 2, @floor)
-  length = 28 * pairs + 10
-  placed(
-    [
-      line(:violet, 1, "M0,.5h{length}M0,8.5h{length}"),
-      fill(:blue, "M0,2.5" + "h10v4h-10zm28,0".repeat(pairs + 1)),
-      fill(:pink, "M14,2.5" + "h10v4h-10zm28,0".repeat(pairs)),
-      line(:violet, 0.8, "M12,3" + "v3m14,-3".repeat(2 * pairs)),
-    ],
-    Place { at: start, scale: width / F64(length) },
-  )
+  pairs = nearest(width / (F64(fittings.block_pitch) * @stoutness))
+  at = Point(@frame.center().x - width / 2, @floor)
+  placed(fittings.block_band(pairs), Place {
+    at,
+    scale: width / F64(fittings.block_band_length(pairs)),
+  })
 }

@@ -25,6 +25,8 @@ fn answers_to(heart: Load, tiers: [Tier]) -> List<Load> {
 
   var answers = List<Load>(), carried = heart.ink
   for tier in tiers {
+    invariant carried == heart.ink + answers.sum(it => it.ink)
+
     answers.push(Load.answering(carried, tier.marks(carried)))
     carried *= 2
   }
