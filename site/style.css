@@ -8,7 +8,7 @@
   --desk: #efe5cf;
   --rule: #d6c8aa;
   --pink: #ff48b0;
-  --blue: #3e6ce2;
+  --blue: #3866e4;
   --violet: #3e1f9c;
 
   /* The inks themselves are too bright for small text. */
@@ -46,7 +46,8 @@ h1 .heart { color: #e82492; }
   box-shadow: 0 1px 2px #4a351433, 0 10px 28px -12px #4a351466;
 }
 
-#stage { width: 100%; height: 100%; background: var(--paper); user-select: none; }
+#stage, .plate { position: relative; grid-area: 1 / 1; width: 100%; height: 100%; user-select: none; }
+.plate { mix-blend-mode: multiply; stroke-linecap: round; stroke-linejoin: round; }
 #stage.combing { cursor: grab; touch-action: none; }
 .comb { fill: none; stroke: var(--violet); stroke-width: 6px; stroke-dasharray: 1.5 5; vector-effect: non-scaling-stroke; opacity: 0.6; }
 
@@ -93,11 +94,25 @@ h1 .heart { color: #e82492; }
 .emblem.quills { fill: none; stroke: var(--blue); stroke-width: 0.11; stroke-linecap: round; }
 .emblem.vane { fill: var(--blue); }
 
-.slider { display: grid; grid-template-columns: 6.2rem 1fr; align-items: center; }
+.slider { display: grid; grid-template-columns: 6.8rem 1fr; align-items: center; }
 .slider span { grid-area: 1 / 1; }
 .slider input { grid-area: 1 / 2; width: 100%; accent-color: var(--violet); }
 
-.beam { display: grid; grid-template-columns: 6.2rem 1fr; align-items: center; gap: 0.4rem 0.5rem; padding: 0.55rem 0.75rem; border: 1px solid var(--rule); border-radius: var(--radius); }
+.beam { display: grid; grid-template-columns: 6.8rem 1fr; align-items: center; gap: 0.4rem 0.5rem; padding: 0.55rem 0.75rem; border: 1px solid var(--rule); border-radius: var(--radius); }
 .beam h2 { margin: 0; font-size: 1.1rem; }
 .beam .slider { grid-column: 1 / -1; }
 .beam legend { position: absolute; clip-path: inset(50%); }
+
+/* The print */
+
+.easel.printing { padding: 1rem 1rem 0; background: #2c1d5c; }
+.easel .zoomable-frame { background: none; border: 0; border-radius: 0; }
+.caption { margin: 0; padding: 0.6rem; text-align: center; font: italic 1.05rem var(--font-heading); color: var(--paper); }
+
+.swatch { display: flex; margin: 0.2rem; }
+.swatch::before, .swatch::after { width: 1.4rem; height: 1.4rem; border-radius: 50%; mix-blend-mode: multiply; }
+.swatch:not(.blue)::before { content: ""; background: var(--pink); }
+.swatch:not(.pink)::after { content: ""; background: var(--blue); }
+.swatch.both::after { margin-left: -0.65rem; }
+
+.downloads button { flex: 1; }

@@ -1,7 +1,9 @@
 import widgets/shortcuts { Listener }
+import widgets/toasts { ToastList }
 import ./scene
 import ./views/tools { Tools }
 import ./views/ledger { Ledger }
+import ./views/print_panel { Proof }
 import ./views/stage { Stage }
 import ./views/toolbar { Toolbar }
 
@@ -19,13 +21,18 @@ view Page() {
       <Toolbar/>
     </header>
     <main>
-      <section class="easel" aria-label="The scales">
-        <Stage/>
-        <Lifter/>
-        <Ledger/>
+      <section class="easel" class.printing={tools.step == :print} aria-label="The ornament">
+        if tools.step == :print {
+          <Proof/>
+        } else {
+          <Stage/>
+          <Lifter/>
+          <Ledger/>
+        }
       </section>
       <Tools/>
     </main>
+    <ToastList/>
   </div>
 }
 

@@ -13,14 +13,14 @@ pub fn open_settled() -> BrowserTab {
 pub fn settle() { wait(6s) }
 
 pub fn path_of(tab: BrowserTab, part: Str) -> Text {
-  tab.attribute(css("#stage [data-part={part}]"), "d") else panic("a path has data")
+  tab.attribute(css("[data-part={part}]"), "d") else panic("a path has data")
 }
 
 pub fn area_of(tab: BrowserTab, part: Str) -> F64 { area_of_path(path_of(tab, part)) }
 
 // In degrees, and negative when the heart's end is down.
 pub fn beam_angle(tab: BrowserTab) -> F64 {
-  transform = tab.attribute(css("#stage [data-ink=blue] [data-part=beam]"), "transform") else ""
+  transform = tab.attribute(css("[data-ink=blue] [data-part=beam]"), "transform") else ""
   number((transform.cut_text("rotate(").1 else "").cut(')').0)
 }
 

@@ -1,9 +1,14 @@
 // A picture is a list of pieces. Each ink is printed from the same list, in order.
 import ../geometry { Place, Point }
 
-pub table Ink | rgb: (Int, Int, Int) {
-  pink        | (255, 72, 176)
-  blue        | (62, 108, 226)
+pub data Color { red: Int, green: Int, blue: Int }
+
+pub const black = Color { red: 0, green: 0, blue: 0 }
+
+// `slip` is the way that an ink drifts out of register.
+pub table Ink | color: Color                             | slip: Point {
+  pink        | Color { red: 255, green: 72, blue: 176 } | Point(1, 0.6)
+  blue        | Color { red: 56, green: 102, blue: 228 } | Point(0, 0)
 }
 
 // How much of each ink a piece lays down, in percent. With none it leaves that ink as it was, and
@@ -13,7 +18,6 @@ pub table Paint | of_pink: Int? | of_blue: Int? {
   blue          | none          | 100
   violet        | 100           | 100
   blush         | 24            | none
-  mist          | none          | 16
   paper         | 0             | 0
   pink_alone    | 100           | 0
   blue_alone    | 0             | 100
@@ -24,11 +28,11 @@ pub fn Paint.tone(self, ink: Ink) -> Int? {
 }
 
 // The inks are multiplied onto the paper, so white is no ink at all.
-pub fn Ink.color(self, tone: Int) -> (Int, Int, Int) {
-  (thinned(@rgb.0, tone), thinned(@rgb.1, tone), thinned(@rgb.2, tone))
+pub fn Color.thinned(self, tone: Int) -> Color {
+  Color { red: thin(@red, tone), green: thin(@green, tone), blue: thin(@blue, tone) }
 }
 
-fn thinned(channel: Int, tone: Int) -> Int { 255 - (255 - channel) * tone / 100 }
+fn thin(channel: Int, tone: Int) -> Int { 255 - (255 - channel) * tone / 100 }
 
 // Only hearts and plumes are weighed.
 pub type Part = heart | plume | beam | hand | trim

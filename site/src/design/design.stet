@@ -6,6 +6,7 @@ import ./barbs { strokes_of }
 import ./heart { Heart }
 import ./percent { Percent }
 import ./plume { Form, Plume }
+import ./print { Print }
 
 pub const most_beams = 4
 
@@ -39,7 +40,7 @@ pub fn Tier.marks(self, ink: Int) -> List<Mark> {
 }
 
 // The first tier weighs its heart against its plume, and each hangs from the next.
-pub data Design { tiers: List<Tier> = [Tier {}] }
+pub data Design { tiers: List<Tier> = [Tier {}], print: Print = Print {} }
   where 1 <= tiers.size <= most_beams and tiers[0].answer == :plume
 
 Design is Json

@@ -1,69 +1,46 @@
-// Prints a picture in two inks. Each ink is a layer of its own, which is multiplied onto the paper,
-// so the two make violet wherever they cross.
-import random
+// Prints a moving picture in two inks. Each ink is a layer that's multiplied onto the paper, so the
+// two make violet wherever they cross.
+import ../art/grain { flecks, grain_tile }
 import ../art/picture { Ink, Piece, transform }
 import ../geometry { Bounds }
 
-const grain_tile = 1000
+// Each plate is an <svg> of its own, since a browser blurs a layer that's blended inside one.
+pub view Plate(ink: Ink, pieces: [Piece], frame: Bounds) {
+  live seen = frame.moved(ink.slip * -0.55)
 
-// Flecks of bare paper, as dots to be stroked. They keep off the tile's edges, which would cut
-// them.
-fn flecks(seed: u64, count: Int) -> Text {
-  var rng = random.new(seed), path = ""
-  for _ in 0..count {
-    path.add("M{3 + rng.below(grain_tile - 5)},{3 + rng.below(grain_tile - 5)}h0")
-  }
-
-  path
+  <svg
+    class="plate"
+    data-ink={ink.name}
+    viewBox="{@seen.left} {@seen.top} {@seen.width()} {@seen.height()}"
+    aria-hidden="true"
+  >
+    for i, piece in pieces key i {
+      color = ink.color.thinned(piece.paint.tone(ink) else continue)
+      <path
+        d={piece.path}
+        transform={transform(piece.place)}
+        fill="rgb({color.red},{color.green},{color.blue})"
+        stroke="rgb({color.red},{color.green},{color.blue})"
+        fill-opacity={if piece.line_width is none { 1 } else { 0 }}
+        stroke-width={piece.line_width else 0}
+        data-part={piece.part.name}
+      />
+    }
+    <rect x={@seen.left} y={@seen.top} width="100%" height="100%" fill="url(#grain)"/>
+  </svg>
 }
 
-const fine_flecks = flecks(1, 5000)
-const coarse_flecks = flecks(2, 700)
-
-// One tile of the grain, which is `width` by `height`.
-pub view GrainPattern(width: F64, height: F64, strength: F64) {
+// The plates need this to be drawn once, in any <svg>.
+pub view GrainPattern() {
   <pattern
     id="grain"
-    width={width}
-    height={height}
+    width="100"
+    height="100"
     patternUnits="userSpaceOnUse"
     viewBox="0 0 {grain_tile} {grain_tile}"
-    preserveAspectRatio="none"
   >
-    <g stroke="white" stroke-linecap="round" stroke-opacity={strength}>
-      <path d={fine_flecks} stroke-width="3"/>
-      <path d={coarse_flecks} stroke-width="5"/>
+    <g stroke="white" stroke-linecap="round" stroke-opacity="0.7">
+      for dots in flecks { <path d={dots.path} stroke-width={dots.width}/> }
     </g>
   </pattern>
-}
-
-pub view Grain(over: Bounds) {
-  <rect x={over.left} y={over.top} width={over.width()} height={over.height()} fill="url(#grain)"/>
-}
-
-// One ink's share of some pieces.
-pub view Pieces(pieces: [Piece], ink: Ink) {
-  for i, piece in pieces key i {
-    (red, green, blue) = ink.color(piece.paint.tone(ink) else continue)
-    <path
-      d={piece.path}
-      transform={transform(piece.place)}
-      fill="rgb({red},{green},{blue})"
-      stroke="rgb({red},{green},{blue})"
-      fill-opacity={if piece.line_width is none { 1 } else { 0 }}
-      stroke-width={piece.line_width else 0}
-      data-part={piece.part.name}
-    />
-  }
-}
-
-// The pink is printed `slip` out of register with the blue.
-pub view Plate(ink: Ink, slip: F64, children: view()) {
-  shift = if ink == :pink { slip } else { 0.0 }
-
-  <g data-ink={ink.name} style.mix-blend-mode="multiply">
-    <g transform="translate({shift},{0.6 * shift})" stroke-linecap="round" stroke-linejoin="round">
-      children()
-    </g>
-  </g>
 }

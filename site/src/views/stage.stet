@@ -5,12 +5,13 @@ import ../scene
 import ../studio
 import ./controls
 import ./tools
-import ./press { Grain, GrainPattern, Pieces, Plate }
+import ./press { GrainPattern, Plate }
 
 pub view Stage() {
   live frame = scene.weighing.frame
   live pieces = Hall.around(scene.weighing.rigs).pieces(scene.mobile)
 
+  for ink in Ink.all { <Plate ink={ink} pieces={@pieces} frame={@frame}/> }
   <svg
     id="stage"
     viewBox="{@frame.left} {@frame.top} {@frame.width()} {@frame.height()}"
@@ -22,13 +23,7 @@ pub view Stage() {
     on.pointerup={studio.end_drag(event)}
     on.pointercancel={studio.cancel_drag(event)}
   >
-    <GrainPattern width={90} height={90} strength={0.7}/>
-    for ink in Ink.all {
-      <Plate ink={ink} slip={0.5}>
-        <Pieces pieces={@pieces} ink={ink}/>
-        <Grain over={@frame}/>
-      </Plate>
-    }
+    <GrainPattern/>
     if combing.ring is some((center, radius)) {
       <circle class="comb" cx={center.x} cy={center.y} r={radius}/>
     }

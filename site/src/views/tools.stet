@@ -3,6 +3,7 @@ import ./comb_panel { CombPanel }
 import ./hang_panel { HangPanel }
 import ./heart_panel { HeartPanel }
 import ./pierce_panel { PiercePanel }
+import ./print_panel { PrintPanel }
 import ../studio
 
 pub table Step | label: Str {
@@ -10,6 +11,7 @@ pub table Step | label: Str {
   pierce       | "Pierce"
   comb         | "Comb"
   hang         | "Hang"
+  print        | "Print"
 }
 
 pub var step = Step.shape
@@ -37,6 +39,7 @@ pub view Tools() {
         :pierce => <PiercePanel/>
         :comb => <CombPanel/>
         :hang => <HangPanel/>
+        :print => <PrintPanel/>
       }
     </tabs.Panel>
   </aside>

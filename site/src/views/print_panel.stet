@@ -1,0 +1,163 @@
+import browser
+import icons { Icon }
+import extra/zoomable { Zoomable }
+import widgets/toasts
+import ../svg_image
+import ../art/picture { Ink }
+import ../art/sheet { Sheet, sheet_width }
+import ../art/svg_file { Edition, svg_file }
+import ../design/print { Layout, most_pairs }
+import ../geometry { ratio }
+import ../scene
+import ../studio
+import ./controls { Choices, Emblem, Slider }
+
+table Inks | label: Str   | alone: Ink? {
+  both     | "Both inks"  | none
+  pink     | "Pink sheet" | :pink
+  blue     | "Blue sheet" | :blue
+}
+
+var inks = Inks.both
+var is_stencil = false
+
+live settings = studio.design.print
+live sheet = Sheet.of(scene.weighing.ornament, @settings)
+
+live edition: Edition = match @inks.alone {
+  none => :print
+  some(ink) => if @is_stencil { :stencil(ink) } else { :separation(ink) }
+}
+
+live file_name = "feathers-{@settings.layout.name}" + match @edition {
+  :print => ""
+  :separation(ink) => "-{ink.name}"
+  :stencil(ink) => "-{ink.name}-stencil"
+}
+
+// The file that's on the screen, which is also the one that's downloaded.
+live source = svg_file(@sheet, @settings, @edition)
+
+var address: ObjectUrl? = none
+
+pub view Proof() {
+  task show {
+    restart on @source
+
+    await next_draw()
+    image = document.element("img#proof")
+    if @address is some(old_address) { URL.revoke_object_url(old_address) }
+    new_address = svg_image.address_of(@source)
+    image.src = new_address
+    @address = new_address
+  }
+
+  <Zoomable label="The print" fills={true} key={@settings.layout}>
+    <img id="proof" alt="{@settings.layout.label}: {@inks.label}"/>
+  </Zoomable>
+  <p class="caption">
+    "{ratio(sheet_width, 10).to_fixed(0)} × {ratio(@sheet.height, 10).to_fixed(0)} mm. "
+    {about(@settings.layout)}
+  </p>
+}
+
+table about(layout: Layout) -> Str {
+  :weighing => "Anubis at his scales."
+  :pendant  => "The ornament by itself."
+  :border   => "Strips join end to end."
+  :garlands => "Sheets join on all four sides."
+}
+
+table sign_of(layout: Layout) -> Str {
+  :weighing => "M0,-.9V.9M-.4,.9H.4M-.7,-.6l-.35,1h.7L-.7,-.6H.7l-.35,1h.7L.7,-.6"
+  :pendant  => "M0,-1V-.2M-.6,-.2l-.35,1h.7L-.6,-.2H.6l-.35,1h.7L.6,-.2"
+  :border   => "M-1.1,-.5H1.1M-1.1,.55H1.1M-.7,-.5l-.2,.7h.4zM0,-.5l-.2,.7h.4zM.7,-.5l-.2,.7h.4z"
+  :garlands => "M-1,-.9q.5,.7 1,0q.5,.7 1,0M0,-.9v.6M-1,.35q.3,0 .5,-.35q.5,.7 1,0q.2,.35 .5,.35M-.5,0v.8M.5,0v.8"
+}
+
+pub view PrintPanel() {
+  <p>"Repeat your ornament across the paper. You’ll download the very sheet that you see."</p>
+  <Choices
+    label="Layout"
+    items={Layout.all}
+    chosen={@settings.layout}
+    on.choose={studio.preview(it => it.print.layout = value)}
+  >
+    view face(layout) {
+      <Emblem class="quills" path={sign_of(layout)}/>
+      {layout.label}
+    }
+  </Choices>
+  if @settings.layout.is_repeated {
+    <Slider
+      label="Repeats"
+      setting={@settings.pairs}
+      least={1}
+      most={most_pairs}
+      on.slide={studio.preview(it => it.print.pairs = value)}
+    />
+    <label>
+      <input
+        type="checkbox"
+        role="switch"
+        checked={@settings.alternates}
+        on.change={studio.change(it => it.print.alternates = checked)}
+      />
+      "Face alternate ways"
+    </label>
+  }
+  if @edition is not :stencil(_) {
+    <Slider
+      label="Grain"
+      setting={@settings.grain}
+      on.slide={studio.preview(it => it.print.grain = value)}
+    />
+    <Slider
+      label="Off register"
+      setting={@settings.slip}
+      on.slide={studio.preview(it => it.print.slip = value)}
+    />
+  }
+  <Export/>
+}
+
+view Export() {
+  <Choices label="Sheet" items={Inks.all} chosen={@inks} on.choose={@inks = value}>
+    view face(choice) {
+      <span class="swatch {choice.name}"></span>
+      {choice.label}
+    }
+  </Choices>
+  if @inks != :both {
+    <label>
+      <input type="checkbox" role="switch" checked={edit @is_stencil}/>
+      "Plain black, to make a stencil"
+    </label>
+  }
+  <div class="row downloads">
+    <button class="primary" on.click={download_svg()}>
+      <Icon name={icons.download}/>"Download SVG"
+    </button>
+    <button aria-busy={download_png.running} on.click={download_png()}>
+      <Icon name={icons.download}/>"Download PNG"
+    </button>
+  </div>
+}
+
+fn download_svg() {
+  Files.download(Files.from_bytes("{@file_name}.svg", "image/svg+xml", @source))
+}
+
+// It has ten pixels to the millimeter.
+action download_png() {
+  skip if running
+
+  image = document.element("img#proof")
+  name = "{@file_name}.png"
+  png = await svg_image.png_of(image, sheet_width, @sheet.height) catch _ {
+    toasts.show("This browser couldn’t make the PNG. The SVG has the same picture.", kind: :error)
+    return
+  }
+
+  Files.download(Files.from_bytes(name, "image/png", png))
+}

@@ -1,0 +1,67 @@
+import test_tabs { BrowserTab, TestFile, css, open_tab }
+import ../reading { open_settled, path_of, settle }
+
+with test_tabs
+
+const pink = "rgb(255,72,176)"
+const blue = "rgb(56,102,228)"
+
+fn download(tab: BrowserTab) -> TestFile {
+  tab.click("Download SVG")
+  tab.downloads().last() else panic("nothing was downloaded")
+}
+
+test "the print has the heart and the plume from the scales, and each ink's sheet has its own" {
+  tab = open_settled()
+  (heart, plume) = (path_of(tab, "heart"), path_of(tab, "plume"))
+  tab.click("Print")
+  tab.click("Border")
+  (choice, name, has_pink, has_blue) = each(
+    ("Both inks", "feathers-border.svg", true, true),
+    ("Pink sheet", "feathers-border-pink.svg", true, false),
+    ("Blue sheet", "feathers-border-blue.svg", false, true),
+  )
+  tab.click(choice)
+  file = download(tab)
+  expect file.name == name
+  expect [heart, pink].all(it => file.text().contains(it) == has_pink)
+  expect [plume, blue].all(it => file.text().contains(it) == has_blue)
+}
+
+test "a stencil is black and in register, and the print doesn't stay so" {
+  tab = open_settled()
+  tab.click("Print")
+  tab.click("Pink sheet")
+  tab.click("Plain black, to make a stencil")
+  stencil = download(tab).text()
+  expect stencil.contains("rgb(0,0,0)") and not stencil.contains(pink)
+  expect stencil.contains(`multiply" transform="translate(0,0)`)
+    and stencil.contains(`fill-opacity="0"`)
+  tab.click("Both inks")
+  tab.type("Off register", "50")
+  tab.type("Grain", "25")
+  print = download(tab).text()
+  expect print.contains(pink) and not print.contains("rgb(0,0,0)")
+  expect print.contains(`multiply" transform="translate(5,3)`)
+    and print.contains(`fill-opacity="0.25"`)
+}
+
+test "a print that's pulled while the plume is growing has the whole plume" {
+  tab = open_tab("/")
+  tab.set_frame_rate(5)
+  tab.click("Print")
+  early = download(tab).text()
+  tab.click("Shape")
+  settle()
+  expect early.contains(path_of(tab, "plume"))
+}
+
+test "the caption gives the file's size" {
+  tab = open_settled()
+  tab.click("Print")
+  tab.click("Border")
+  tab.type("Repeats", "5")
+  height = (download(tab).text().cut_text(`width="420mm" height="`).1 else "").cut('m').0
+  rounded = (height.to_float() else 0).to_fixed(0)
+  expect tab.texts(css(".caption")) == ["420 × {rounded} mm. Strips join end to end."]
+}
