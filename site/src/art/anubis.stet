@@ -12,9 +12,17 @@ const shoulder = Point(25, -182)
 const upper_arm_length = 42.0
 const forearm_length = 38.0
 const wrist_to_fingers = Point(19, -8)
+const longest_reach = upper_arm_length + forearm_length - 1
 
-// His fingers are at `grip`, and he looks down by the angle `nod`.
+// His fingers are at `grip`, and he looks down by the angle `nod`. If the beam dips out of his
+// reach, he steps closer.
 pub fn anubis(grip: Point, nod: F64) -> List<Piece> {
+  wanted = grip - wrist_to_fingers - shoulder
+  step = Point(max(0, wanted.x - max(0, longest_reach.powi(2) - wanted.y.powi(2)).sqrt()), 0)
+  placed(figure(grip - step, nod), Place { at: step })
+}
+
+fn figure(grip: Point, nod: F64) -> List<Piece> {
   halo
     + legs
     + kilt
@@ -155,7 +163,7 @@ const resting_arm: List<Piece> = placed(upper_arm, Place { at: Point(-26, -182),
 
 fn steadying_arm(grip: Point) -> List<Piece> {
   wanted = grip - wrist_to_fingers - shoulder
-  span = wanted.length().clamp(10, upper_arm_length + forearm_length - 0.1)
+  span = wanted.length().clamp(10, longest_reach)
   wrist = shoulder + toward(wanted.angle()) * span
 
   // The law of cosines says how far the elbow hangs below the line from the shoulder to the wrist.

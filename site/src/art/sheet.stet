@@ -3,6 +3,7 @@ import math { pi }
 import ../design/print { Print }
 import ../geometry { Bounds, Place, Point, nearest, ratio }
 import ../rules/repeats { copies }
+import ./collar { broad_collar }
 import ./fittings { block_band, lotus }
 import ./hall { Hall }
 import ./ornament { Ornament }
@@ -25,6 +26,7 @@ pub fn Sheet.of(ornament: Ornament, settings: Print) -> Sheet {
       framed(Bounds { ..pendant.bounds.padded(70), top: 0 }, pendant.pieces)
     }
     :border => border(ornament, settings)
+    :collar => broad_collar(ornament, settings)
     :garlands => garlands(ornament, settings)
   }
 }
@@ -68,7 +70,7 @@ pub fn Pendant.centered(self) -> List<Piece> {
 fn border(ornament: Ornament, settings: Print) -> Sheet {
   step = sheet_width / (2 * settings.pairs)
   unit = ratio(step, 1000)
-  pendant = Pendant.of(ornament, width: 980 * unit, cord: 170 * unit)
+  pendant = Pendant.of(ornament, width: F64(step) * settings.breadth(), cord: 170 * unit)
   (top, bottom) = (75 * unit, pendant.bounds.bottom + 120 * unit)
 
   // The rails run on past both ends, since the pink is printed a little to one side.
@@ -104,11 +106,11 @@ fn lotus_fringe(count: Int) -> List<Piece> {
 fn garlands(ornament: Ornament, settings: Print) -> Sheet {
   step = sheet_width / (2 * settings.pairs)
   unit = ratio(step, 1000)
-  pendant = Pendant.of(ornament, width: 940 * unit, cord: 215 * unit)
+  pendant = Pendant.of(ornament, width: F64(step) * settings.breadth(), cord: 225 * unit)
   row_step = nearest(pendant.bounds.bottom + 40 * unit)
   row_pairs = max(1, nearest(ratio(sheet_width, row_step) * 0.39))
   places = copies(row_pairs, row_step, 2 * row_step).flat_map(row => {
-    offset = Point(if row.is_odd { 500.0 } else { 0.0 }, 90) * unit
+    offset = Point(if row.is_odd { 500.0 } else { 0.0 }, 36) * unit
     copies(settings.pairs, step, 2 * step).map(column => Place {
       at: Point(F64(column.at), F64(row.at)) + offset,
       is_mirrored: row.is_odd and settings.alternates,

@@ -20,7 +20,7 @@ pub data Outline { settings: [Setting; 5] }
 Outline is Json
 
 pub table Cut | label: Str | settings: [(Percent, Percent); 5] {
-  plump       | "Plump"    | [(50, 24), (65, 50), (65, 45), (62, 55), (50, 50)]
+  plump       | "Plump"    | [(50, 24), (65, 50), (65, 45), (56, 55), (50, 50)]
   slender     | "Slender"  | [(50, 15), (28, 20), (14, 10), (22, 50), (50, 100)]
   broad       | "Broad"    | [(50, 45), (95, 75), (100, 70), (85, 50), (50, 15)]
   swept       | "Swept"    | [(50, 35), (60, 30), (55, 25), (30, 35), (95, 85)]
@@ -81,7 +81,7 @@ fn Outline.right_side(self, tip: Point) -> List<Point> {
   curve(cleft, corner(cleft, lobe, 0.16, 0.6), corner(cleft, lobe, 0.5, 1), lobe)
     + curve(lobe, corner(lobe, cheek, 0.56, 0), corner(lobe, cheek, 1, 0.44), cheek)
     + curve(cheek, corner(cheek, waist, 0, 0.42), above_waist, waist)
-    + curve(waist, below_waist, corner(waist, tip, 0.76, 0.62), tip)
+    + curve(waist, below_waist, corner(waist, tip, 0.72, 0.66), tip)
 }
 
 // A point in the rectangle that has `from` and `to` at opposite corners.

@@ -65,6 +65,7 @@ table about(layout: Layout) -> Str {
   :weighing => "Anubis at his scales."
   :pendant  => "The ornament by itself."
   :border   => "Strips join end to end."
+  :collar   => "A broad collar, strung in two rows."
   :garlands => "Sheets join on all four sides."
 }
 
@@ -72,6 +73,7 @@ table sign_of(layout: Layout) -> Str {
   :weighing => "M0,-.9V.9M-.4,.9H.4M-.7,-.6l-.35,1h.7L-.7,-.6H.7l-.35,1h.7L.7,-.6"
   :pendant  => "M0,-1V-.2M-.6,-.2l-.35,1h.7L-.6,-.2H.6l-.35,1h.7L.6,-.2"
   :border   => "M-1.1,-.5H1.1M-1.1,.55H1.1M-.7,-.5l-.2,.7h.4zM0,-.5l-.2,.7h.4zM.7,-.5l-.2,.7h.4z"
+  :collar   => "M-.8,-.7A1,1 0 1 0 .8,-.7L.28,-.3A.35,.35 0 1 1 -.28,-.3zM-.54,-.5A.67,.67 0 1 0 .54,-.5"
   :garlands => "M-1,-.9q.5,.7 1,0q.5,.7 1,0M0,-.9v.6M-1,.35q.3,0 .5,-.35q.5,.7 1,0q.2,.35 .5,.35M-.5,0v.8M.5,0v.8"
 }
 
@@ -95,6 +97,11 @@ pub view PrintPanel() {
       least={1}
       most={most_pairs}
       on.slide={studio.preview(it => it.print.pairs = value)}
+    />
+    <Slider
+      label="Overlap"
+      setting={@settings.overlap}
+      on.slide={studio.preview(it => it.print.overlap = value)}
     />
     <label>
       <input
