@@ -16,16 +16,16 @@ const shortest_arm = 46.0
 const shortest_drop = 128.0
 
 // Makes room on each beam for its fully grown answer.
-pub fn rigs_for(tiers: [Tier], heart: Load, answers: [Load]) -> List<Rig> {
+pub fn rigs_for(tiers: [Tier], heart: Load, answers: [Frozen<Load>]) -> List<Rig> {
   var rigs = List<Rig>()
   for i, tier in tiers {
     pan = 10 + 0.42 * ratio(answers[i].ink, ink_per_square_mm).sqrt()
-    below = rigs.last() else Rig { arm: 0, drop: 0, pan, bounds: in_pan(heart, pan) }
+    below = rigs.last() else Rig { arm: 0, drop: 0, pan, bounds: in_pan(heart.bounds(), pan) }
 
     // These two are measured from the height of the pans, which is the same for every beam.
     left = below.bounds.moved(Point(0, -below.drop))
     twin = Bounds { ..left, left: -left.right, right: -left.left }
-    right = if tier.answer == :twin { twin } else { in_pan(answers[i], pan) }
+    right = if tier.answer == :twin { twin } else { in_pan(answers[i].bounds(), pan) }
     arm = max(shortest_arm, (left.right - right.left) * between(0.58, 0.28, tier.closeness))
     stout = fittings.stoutness(arm)
     drop = max(shortest_drop, 20 * stout - min(left.top, right.top))
@@ -38,8 +38,8 @@ pub fn rigs_for(tiers: [Tier], heart: Load, answers: [Load]) -> List<Rig> {
   rigs
 }
 
-fn in_pan(load: Load, pan: F64) -> Bounds {
-  load.bounds().joined(Bounds { left: -1.03, right: 1.03, bottom: 0.6 } * pan)
+fn in_pan(load: Bounds, pan: F64) -> Bounds {
+  load.joined(Bounds { left: -1.03, right: 1.03, bottom: 0.6 } * pan)
 }
 
 // One beam at one moment. `path` draws as much of its answer as has grown.

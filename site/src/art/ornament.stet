@@ -4,34 +4,43 @@ import ../geometry { Bounds }
 import ../rules/load { Load }
 import ./mobile { Hanging, Mobile, Rig, hang, rigs_for }
 
-pub data Ornament { heart: Load, answers: List<Load>, beams: List<Hanging> }
+pub type Ornament {
+  pub readonly tiers: List<Tier>,
+  pub readonly heart: Load,
+  pub readonly answers: List<Frozen<Load>>,
+  pub readonly beams: List<Hanging>,
+}
+  // Each answer has exactly as much ink as all that hangs on the other side of its beam.
+  claim every i in 0..@answers.size {
+    @answers[i].ink == @heart.ink + @answers[..i].sum(it => it.ink)
+  }
 
-pub fn Ornament.of(tiers: [Tier]) -> Ornament {
+pub fn Ornament.of(tiers: [Tier]) -> Ornament { grown(tiers, [], []) }
+
+// Growing a plume takes a while, so those that haven't changed are kept.
+pub fn Ornament.redesigned(self, tiers: [Tier]) -> Ornament { grown(tiers, @tiers, @answers) }
+
+fn grown(tiers: [Tier], old_tiers: [Tier], old_answers: [Frozen<Load>]) -> Ornament {
   heart = tiers[0].heart.load()
-  answers = answers_to(heart, tiers)
+  var answers = List<Frozen<Load>>(), carried = heart.ink
+  for i, tier in tiers {
+    invariant carried == heart.ink + answers.sum(it => it.ink)
+
+    if old_tiers.get(i) == tier and old_answers[i].ink == carried {
+      answers.push(old_answers[i])
+    } else {
+      answers.push(Frozen.of(Load.answering(carried, tier.marks(carried))))
+    }
+
+    carried *= 2
+  }
+
   rigs = rigs_for(tiers, heart, answers)
   beams = List.filled_by(tiers.size, i => {
     Hanging { rig: rigs[i], answer: tiers[i].answer, path: answers[i].path() }
   })
 
-  Ornament { heart, answers, beams }
-}
-
-fn answers_to(heart: Load, tiers: [Tier]) -> List<Load> {
-  claim result.size == tiers.size
-
-  // Each answer has exactly as much ink as all that hangs on the other side of its beam.
-  claim every i in 0..result.size { result[i].ink == heart.ink + result[..i].sum(it => it.ink) }
-
-  var answers = List<Load>(), carried = heart.ink
-  for tier in tiers {
-    invariant carried == heart.ink + answers.sum(it => it.ink)
-
-    answers.push(Load.answering(carried, tier.marks(carried)))
-    carried *= 2
-  }
-
-  answers
+  Ornament { tiers, heart, answers, beams }
 }
 
 pub fn Ornament.mobile(self) -> Mobile { hang(@heart.path(), @beams) }

@@ -1,4 +1,6 @@
 import ../design/design { Design }
+import ../design/heart { Heart }
+import ../design/plume { Plume }
 import ../geometry { Point }
 
 test "every pan hangs at one height, and every load is inside the bounds" (design: Design) {
@@ -20,4 +22,12 @@ test "a twin is the mirror image of the pair that it answers" {
     pieces.filter(it => it.part is :heart | :plume) else panic("there should be four loads")
   expect twin_heart.path == heart.path and twin_heart.place.at == heart.place.at.mirrored()
   expect twin_plume.path == plume.path and twin_plume.place.is_mirrored
+}
+
+test "a redesigned ornament is the same as one that's grown afresh" {
+  before = Ornament.of([Tier {}, Tier {}])
+  changed = each(Tier { heart: Heart { size: 10 } }, Tier { plume: Plume { curl: 10 } })
+  for tiers in [[changed, Tier {}], [Tier {}, changed]] {
+    expect before.redesigned(tiers).mobile() == Ornament.of(tiers).mobile()
+  }
 }

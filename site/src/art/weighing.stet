@@ -16,7 +16,6 @@ const lift_mm = 34.0
 const gliding_ms = 700
 
 pub type Weighing {
-  tiers: List<Tier>,
   pub readonly ornament: Ornament,
   pub readonly scales: Scales,
   pub readonly rigs: List<Rig>,
@@ -31,13 +30,7 @@ pub type Weighing {
 pub fn Weighing.of(tiers: [Tier]) -> Weighing {
   ornament = Ornament.of(tiers)
   rigs = ornament.rigs()
-  var weighing = Weighing {
-    tiers,
-    ornament,
-    scales: Scales(),
-    rigs,
-    frame: Hall.around(rigs).frame,
-  }
+  var weighing = Weighing { ornament, scales: Scales(), rigs, frame: Hall.around(rigs).frame }
 
   weighing.weigh(0)
   weighing
@@ -45,27 +38,28 @@ pub fn Weighing.of(tiers: [Tier]) -> Weighing {
 
 fn Weighing.weigh(edit self, settles_in: Int) {
   heart = if @ms_to_land == 0 { @ornament.heart.ink } else { 0 }
-  @scales.weigh(heart, @tiers.map(tier => tier.answer == :twin), settles_in)
+  @scales.weigh(heart, @ornament.tiers.map(tier => tier.answer == :twin), settles_in)
 }
 
 // An answer of a new kind grows from nothing, and the others adjust from where they are.
 pub fn Weighing.redesign(edit self, tiers: [Tier]) {
-  if tiers == @tiers { return }
-  var kept = 0
-  while kept < min(tiers.size, @tiers.size) and is_same_kind(tiers[kept], @tiers[kept]) {
-    kept += 1
-  }
-
-  @ornament = Ornament.of(tiers)
-  @tiers = tiers
+  if tiers == @ornament.tiers { return }
+  kept = alike_in_kind(tiers, @ornament.tiers)
+  @ornament = @ornament.redesigned(tiers)
   if @rigs.size != tiers.size { @rigs = @ornament.rigs() }
   @ms_to_glide = gliding_ms
   @scales.keep_beams(kept)
   @weigh(if kept < tiers.size { growing_ms / 2 } else { adjusting_ms })
 }
 
-fn is_same_kind(one: Tier, other: Tier) -> Bool {
-  one.answer == other.answer and one.plume.form == other.plume.form
+// How many beams, from the first, have the same kind of answer in both designs.
+fn alike_in_kind(tiers: [Tier], others: [Tier]) -> Int {
+  for i, tier in tiers {
+    other = others.get(i) else return i
+    if tier.answer != other.answer or tier.plume.form != other.plume.form { return i }
+  }
+
+  tiers.size
 }
 
 pub fn Weighing.set_lifted(edit self, is_lifted: Bool) { @is_lifted = is_lifted }
@@ -98,10 +92,10 @@ fn Weighing.glide(edit self, ms: Int) {
 }
 
 pub fn Weighing.mobile(self) -> Mobile {
-  beams = List.filled_by(@tiers.size, i => {
+  beams = List.filled_by(@ornament.tiers.size, i => {
     Hanging {
       rig: @rigs[i],
-      answer: @tiers[i].answer,
+      answer: @ornament.tiers[i].answer,
       path: @answer_path(i),
       tilt: @scales.beams[i].tilt,
     }
@@ -115,8 +109,8 @@ pub fn Weighing.mobile(self) -> Mobile {
 fn Weighing.answer_path(self, i: Int) -> Text {
   (ink, grown) = (@scales.beams[i].answer, @ornament.answers[i].ink)
   if ink == grown { return @ornament.beams[i].path }
-  if ink > grown or @tiers[i].answer != :plume {
-    return Load.answering(ink, @tiers[i].marks(ink)).path()
+  if ink > grown or @ornament.tiers[i].answer != :plume {
+    return Load.answering(ink, @ornament.tiers[i].marks(ink)).path()
   }
 
   marks = @ornament.answers[i].marks

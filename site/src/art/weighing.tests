@@ -38,7 +38,7 @@ test "a beam is drawn level just when equal ink is drawn on it" (from: Design, t
   weighing.pass_time(growing_ms)
   expect weighing.is_at_rest()
   expect as_drawn(weighing).all(((angle, excess)) => angle == 0 and excess == 0)
-  expect weighing.mobile() == weighing.ornament.mobile()
+  expect weighing.mobile() == Ornament.of(to.tiers).mobile()
 }
 
 test "the beams keep their size while the plume is held" {
