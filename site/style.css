@@ -80,6 +80,10 @@ h1 .heart { color: #e82492; }
 #bench.punching { width: min(100%, 31dvh); cursor: crosshair; }
 #bench > path, .emblem { fill: var(--pink); fill-rule: evenodd; }
 
+#bench > .aim { fill: none; stroke-width: 0.025; stroke-linejoin: round; pointer-events: none; }
+#bench:is(:hover, :focus-visible) > .aim { stroke: var(--violet); }
+#bench:focus:not(:focus-visible) { outline: none; }
+
 .handle { fill: var(--blue); stroke: var(--paper); stroke-width: 0.025; outline: none; cursor: grab; }
 .handle:hover, .handle:focus-visible { fill: var(--paper); stroke: var(--violet); stroke-width: 0.05; }
 

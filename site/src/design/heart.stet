@@ -12,7 +12,12 @@ pub const bench_reach = 1.3
 pub data Punch { motif: Motif, across: Percent, down: Percent, size: Percent }
 Punch is Json
 
-fn Punch.hole(self) -> Hole {
+pub fn Punch.at(point: Point, motif: Motif, size: Percent) -> Punch {
+  across = percent_of(-bench_reach, bench_reach, point.x)
+  Punch { motif, across, down: percent_of(-bench_reach, bench_reach, point.y), size }
+}
+
+pub fn Punch.hole(self) -> Hole {
   center = Point(between(-1, 1, @across), between(-1, 1, @down)) * bench_reach
   Hole { motif: @motif, center, radius: between(0.05, 0.4, @size) }
 }
@@ -71,8 +76,7 @@ pub fn Heart.punch(edit self, at: Point, motif: Motif, size: Percent, is_mirrore
     return
   }
 
-  across = percent_of(-bench_reach, bench_reach, at.x)
-  punch = Punch { motif, across, down: percent_of(-bench_reach, bench_reach, at.y), size }
+  punch = Punch.at(at, motif, size)
   if not is_mirrored {
     @add(punch)
   } else if at.x.abs() < punch.hole().radius + 0.025 {
@@ -80,7 +84,7 @@ pub fn Heart.punch(edit self, at: Point, motif: Motif, size: Percent, is_mirrore
     @add(Punch { ..punch, across: 50 })
   } else {
     @add(punch)
-    @add(Punch { ..punch, across: 100 - across })
+    @add(Punch { ..punch, across: 100 - punch.across })
   }
 }
 

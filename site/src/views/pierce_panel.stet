@@ -1,11 +1,12 @@
 import ../art/picture { polygon }
-import ../design/heart { Heart }
+import ../design/heart { Heart, Punch, bench_reach }
 import ../design/percent { Percent }
 import ../design/piercing { Motif, Pattern }
+import ../geometry { Point, origin }
 import ../studio
 import ./controls { Choices, Emblem, MirrorSwitch, Slider }
 import ./hang_panel { BeamPicker }
-import ./heart_panel { Bench, heart_path, on_bench }
+import ./heart_panel { Bench, arrow_of, heart_path, on_bench }
 
 var punch_size: Percent = 35
 
@@ -19,7 +20,7 @@ pub view PiercePanel() {
     }
   </p>
   <BeamPicker kind={:heart}/>
-  <Bench class="punching" role="img" aria-label="The heart, to punch" on.click={punch(event)}/>
+  <Puncher/>
   <Choices
     label="Hole"
     items={Motif.all}
@@ -63,9 +64,37 @@ pub view PiercePanel() {
   </div>
 }
 
-fn punch(event: PointerEvent) {
+view Puncher() {
+  var aim = origin
+
+  fn press(event: KeyEvent) {
+    if event.key is "Enter" | " " {
+      punch(@aim)
+    } else {
+      step = arrow_of(event) else return
+      moved = @aim + step * 0.1
+      if moved.length() < bench_reach { @aim = moved }
+    }
+
+    event.prevent_default()
+  }
+
+  <Bench
+    class="punching"
+    role="button"
+    tabindex="0"
+    aria-label="Punch the heart. The arrow keys aim."
+    on.pointermove={@aim = on_bench(event)}
+    on.click={punch(on_bench(event))}
+    on.keydown={press(event)}
+  >
+    <path class="aim" d={polygon(Punch.at(@aim, studio.heart.motif, @punch_size).hole().points())}/>
+  </Bench>
+}
+
+fn punch(at: Point) {
   (size, is_mirrored) = (@punch_size, controls.is_mirrored)
-  studio.preview_heart(it => it.punch(on_bench(event), it.motif, size, is_mirrored))
+  studio.preview_heart(it => it.punch(at, it.motif, size, is_mirrored))
   studio.finish()
 }
 

@@ -47,3 +47,16 @@ test "a click beside the heart leaves nothing to undo" {
   click_at(tab, 0.8, 0.8)
   expect tab.is_disabled("Undo")
 }
+
+test "the keyboard punches the same hole as the pointer" {
+  tab = open_settled()
+  solid = area_of(tab, "heart")
+  tab.click("Pierce")
+  for key in ["right", "right", "right", "right", "up", "enter"] {
+    tab.press_in(css("#bench"), key)
+  }
+
+  expect area_of(tab, "heart") < solid
+  click_at(tab, 0.4, -0.1)
+  expect area_of(tab, "heart") == solid
+}
