@@ -1,0 +1,65 @@
+// Opens the built site in Chromium, and serves whatever it downloads back at /downloads/.
+import { spawn } from "node:child_process";
+import { once } from "node:events";
+import { mkdtemp, readFile, rm } from "node:fs/promises";
+import { createServer } from "node:http";
+import { tmpdir } from "node:os";
+import { extname, join } from "node:path";
+
+const types = { ".html": "text/html", ".js": "text/javascript", ".svg": "image/svg+xml" };
+
+async function serve(scratch) {
+  const server = createServer(async (request, response) => {
+    const path = request.url === "/" ? "/index.html" : request.url;
+    const root = path.startsWith("/downloads/") ? scratch : process.env.SITE;
+    const body = await readFile(join(root, path)).catch(() => null);
+    const type = types[extname(path)] ?? "application/octet-stream";
+    response.writeHead(body?.length ? 200 : 404, { "content-type": type }).end(body);
+  });
+  await once(server.listen(0, "127.0.0.1"), "listening");
+  return server.unref();
+}
+
+// Returns a function that sends one DevTools command, and waits for its result.
+function connect(browser) {
+  const waiting = [];
+  let unread = "";
+  browser.stdio[4].setEncoding("utf8").on("data", (text) => {
+    const messages = (unread + text).split("\0");
+    unread = messages.pop();
+    for (const message of messages.map((json) => JSON.parse(json))) waiting[message.id]?.(message);
+  });
+
+  return async (method, params, sessionId) => {
+    browser.stdio[3].write(JSON.stringify({ id: waiting.length, method, params, sessionId }) + "\0");
+    const { result, error } = await new Promise((resolve) => waiting.push(resolve));
+    if (error) throw new Error(`${method}: ${error.message}`);
+    return result;
+  };
+}
+
+// Runs a function in the page, and returns its result.
+export async function inPage(run) {
+  const scratch = await mkdtemp(join(tmpdir(), "feathers-"));
+  const server = await serve(scratch);
+  const flags = ["--headless", "--no-sandbox", "--remote-debugging-pipe", `--user-data-dir=${scratch}`];
+  const stdio = ["ignore", "ignore", "ignore", "pipe", "pipe"];
+  const browser = spawn(process.env.CHROME_PATH ?? "chromium", flags, { stdio, timeout: 240_000 });
+  const exited = once(browser, "exit");
+  try {
+    const send = connect(browser);
+    await send("Browser.setDownloadBehavior", { behavior: "allow", downloadPath: join(scratch, "downloads") });
+    const { targetId } = await send("Target.createTarget", { url: "about:blank" });
+    const { sessionId } = await send("Target.attachToTarget", { targetId, flatten: true });
+    await send("Page.navigate", { url: `http://127.0.0.1:${server.address().port}/` }, sessionId);
+    const call = { expression: `(${run})()`, awaitPromise: true, returnByValue: true };
+    const { result, exceptionDetails } = await send("Runtime.evaluate", call, sessionId);
+    if (exceptionDetails) throw new Error(exceptionDetails.exception.description);
+    return result.value;
+  } finally {
+    browser.kill();
+    await exited;
+    server.close();
+    await rm(scratch, { recursive: true, force: true, maxRetries: 10 });
+  }
+}
