@@ -1,6 +1,7 @@
 import icons { Icon }
+import widgets/menus { Menu, MenuItem }
 import widgets/shortcuts { Command }
-import ../scene
+import ../design/pattern_book { Sample }
 import ../studio
 
 pub type Shortcut = undo | redo | cancel
@@ -21,6 +22,12 @@ pub fn run(shortcut: Shortcut) {
 
 pub view Toolbar() {
   <div class="toolbar">
+    <Menu class="ghost">
+      view label() { <Icon name={icons.book_open}/>"Pattern book" }
+      for sample in Sample.all {
+        <MenuItem on.click={studio.change(it => it = sample.design())}>{sample.label}</MenuItem>
+      }
+    </Menu>
     <button class="ghost" disabled={not studio.can_undo} on.click={studio.undo()}>
       <Icon name={icons.undo_2}/>"Undo"
     </button>

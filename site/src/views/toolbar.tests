@@ -1,0 +1,19 @@
+import test_tabs { css }
+import ../reading { figures, open_settled, settle }
+
+test "a sample from the pattern book settles, and Undo brings back what it replaced"
+    with test_tabs {
+  tab = open_settled()
+  tab.click("Broad")
+  settle()
+  before = figures(tab)
+  sample = Sample.all[each(0..Sample.all.size)]
+  tab.click("Pattern book")
+  tab.click(sample.label)
+  settle()
+  expect figures(tab) != before
+  expect tab.texts(css(".verdict")) == sample.design().tiers.map(_ => Text("Level"))
+  tab.click("Undo")
+  settle()
+  expect figures(tab) == before
+}
