@@ -11,8 +11,8 @@ import ./picture { Paint, Part, Piece, placed }
 pub data Rig { arm: F64, drop: F64, pan: F64, bounds: Bounds }
 pub Rig is vector
 
-// A beam is never smaller than this, so that a plume can be seen to draw in beneath it.
-const shortest_arm = 46.0
+// A beam always makes room for this much, so that a plume can be seen to draw in beneath it.
+const narrowest_loads = 94.0
 const shortest_drop = 128.0
 
 // Makes room on each beam for its fully grown answer.
@@ -26,7 +26,7 @@ pub fn rigs_for(tiers: [Tier], heart: Load, answers: [Frozen<Load>]) -> List<Rig
     left = below.bounds.moved(Point(0, -below.drop))
     twin = Bounds { ..left, left: -left.right, right: -left.left }
     right = if tier.answer == :twin { twin } else { in_pan(answers[i].bounds(), pan) }
-    arm = max(shortest_arm, (left.right - right.left) * between(0.58, 0.28, tier.closeness))
+    arm = max(narrowest_loads, left.right - right.left) * between(0.58, 0.28, tier.closeness)
     stout = fittings.stoutness(arm)
     drop = max(shortest_drop, 20 * stout - min(left.top, right.top))
     bounds = Bounds { left: -arm, right: arm }.padded(13 * stout)

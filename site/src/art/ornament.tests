@@ -31,3 +31,9 @@ test "a redesigned ornament is the same as one that's grown afresh" {
     expect before.redesigned(tiers).mobile() == Ornament.of(tiers).mobile()
   }
 }
+
+test "closeness always shortens a beam, even under a small heart" {
+  heart = Heart { size: each(0, 100) }
+  arms = [0, 70, 100].map(closeness => Ornament.of([Tier { heart, closeness }]).rigs()[0].arm)
+  expect arms[0] > arms[1] > arms[2]
+}

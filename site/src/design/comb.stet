@@ -18,12 +18,14 @@ const samples = 28
 const stiffness = 0.0012
 
 pub fn Comb.stroke(self, edit plume: Plume, from: Point, to: Point, is_mirrored: Bool) {
+  // On a lone feather, a stroke and its reflection would cancel out.
+  is_reflected = is_mirrored and plume.has_two_sides()
   moves = (from.distance(to) / longest_move).ceil().to_int_clamped()
   for i in 0..moves {
     (at, by) = (from.mix(to, ratio(i, moves)), (to - from) / F64(moves))
     for quill in plume.quills() {
       direct = @bending(quill, at, by)
-      reflected = if is_mirrored { @bending(quill, at.mirrored(), by.mirrored()) } else { unbent }
+      reflected = if is_reflected { @bending(quill, at.mirrored(), by.mirrored()) } else { unbent }
       for joint in 0..joints {
         bend = quill.bends[joint] + nearest(100 * (direct[joint] + reflected[joint]))
         plume.bends[quill.row][joint] = bend.clamp(-sharpest_bend, sharpest_bend)

@@ -29,3 +29,9 @@ test "curling winds the tip the way of the stroke, and smoothing lets it out" {
   smoothed = combed(:smooth, curled, Point(0, -0.2), Point(0, -0.8), false)
   expect 0 <= smoothed.quills()[0].bends[joints - 1] < 20
 }
+
+test "a lone feather follows the comb even when the mirror is on" {
+  lone = Plume { ..fan, feathers: 1 }
+  tip = tips(lone)[0]
+  expect tips(combed(:sweep, lone, tip, tip + Point(0.3, 0), true))[0].x > tip.x + 0.25
+}

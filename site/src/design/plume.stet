@@ -47,6 +47,13 @@ Plume is Json
 
 pub fn Form.plume(self, vane: Vane) -> Plume { Plume { form: self, vane, feathers: @feathers } }
 
+// A lone feather always droops like Maat's.
+fn Plume.drawn_form(self) -> Form {
+  if @feathers == 1 { :maat } else { @form }
+}
+
+pub fn Plume.has_two_sides(self) -> Bool { @drawn_form() is :fan | :lotus | :wings }
+
 // A quill sets out at `heading`. It turns by `sweep` evenly, and by `curl` mostly near its tip.
 pub data Quill {
   heading: F64,
@@ -74,7 +81,7 @@ pub fn Plume.quills(self) -> List<Quill> {
 fn Plume.uncombed(self, side: F64) -> Quill {
   (spread, curl) = (between(0.3, 1.7, @spread), between(0, 2, @curl))
   (out, way) = (side.abs(), if side < 0 { -1.0 } else { 1.0 })
-  match @form {
+  match @drawn_form() {
     :fan => Quill {
       heading: side * spread * 1.1,
       length: 1 - 0.08 * out * out,

@@ -30,7 +30,7 @@ pub view CombPanel() {
     }
   </Choices>
   <div class="row">
-    <MirrorSwitch/>
+    if studio.plume.has_two_sides() { <MirrorSwitch/> }
     <button
       class="small end"
       disabled={studio.plume.bends == Plume {}.bends}
@@ -68,11 +68,13 @@ pub view CombPanel() {
     most={most_feathers}
     on.slide={studio.preview_plume(it => it.feathers = value)}
   />
-  <Slider
-    label="Spread"
-    setting={studio.plume.spread}
-    on.slide={studio.preview_plume(it => it.spread = value)}
-  />
+  if studio.plume.feathers > 1 {
+    <Slider
+      label="Spread"
+      setting={studio.plume.spread}
+      on.slide={studio.preview_plume(it => it.spread = value)}
+    />
+  }
   <Slider
     label="Tip curl"
     setting={studio.plume.curl}
