@@ -52,7 +52,7 @@ h1 .heart { color: #e82492; }
 .comb { fill: none; stroke: var(--violet); stroke-width: 6px; stroke-dasharray: 1.5 5; vector-effect: non-scaling-stroke; opacity: 0.6; }
 
 .lifter { position: absolute; top: 1rem; right: 1rem; }
-.lifter:not(.primary) { background: var(--paper); border: 1px solid var(--rule); color: inherit; }
+.lifter:not(.primary), [role="tabpanel"] > button:not(.primary), .row > button:not(.primary) { background: var(--paper); border: 1px solid var(--rule); color: inherit; }
 
 .ledger { list-style: none; margin: 0; padding: 0 1rem 1rem; display: grid; gap: 0.2rem; }
 .ledger li { display: grid; grid-template-columns: 1fr 7rem 1fr; align-items: baseline; gap: 1rem; margin: 0; }
@@ -67,6 +67,7 @@ h1 .heart { color: #e82492; }
 /* The tools */
 
 .toolbar { display: flex; }
+.toolbar > button { color: inherit; }
 
 .tools { flex: none; width: 22.5rem; display: flex; flex-direction: column; }
 .tools [role="tablist"] { flex: none; gap: 0; }
@@ -103,7 +104,7 @@ h1 .heart { color: #e82492; }
 .slider input { grid-area: 1 / 2; width: 100%; accent-color: var(--violet); }
 
 .beam { display: grid; grid-template-columns: 6.8rem 1fr; align-items: center; gap: 0.4rem 0.5rem; padding: 0.55rem 0.75rem; border: 1px solid var(--rule); border-radius: var(--radius); }
-.beam h2 { margin: 0; font-size: 1.1rem; }
+.beam h2 { margin: 0; font: 600 1.15rem var(--font-heading); }
 .beam .slider { grid-column: 1 / -1; }
 .beam legend { position: absolute; clip-path: inset(50%); }
 
@@ -120,3 +121,34 @@ h1 .heart { color: #e82492; }
 .swatch.both::after { margin-left: -0.65rem; }
 
 .downloads button { flex: 1; }
+
+/* On a phone, the scales stay in view while the tools scroll beneath them. */
+
+@media (max-width: 52rem) {
+  .studio { display: block; height: auto; min-height: 100dvh; padding: 0 0.6rem 1.5rem; }
+  .studio > header { flex-wrap: wrap; justify-content: center; padding-bottom: 0.3rem; }
+  .studio > main { flex-direction: column; gap: 0.4rem; }
+
+  h1 { width: 100%; font-size: 1.55rem; text-align: center; }
+
+  .easel { flex: none; grid-template-rows: min(74vw, 36dvh) auto; }
+  .easel.printing { padding: 0.5rem 0.5rem 0; }
+  .lifter { top: 0.4rem; right: 0.4rem; min-height: 1.8rem; padding: 0 0.6rem; font-size: 0.75rem; }
+
+  .ledger { padding: 0 0.4rem 0.5rem; }
+  .ledger li { grid-template-columns: 1fr 5.8rem 1fr; gap: 0.5rem; }
+  .ledger b { font-size: 1rem; }
+  .ledger small { position: absolute; left: 0; clip-path: inset(50%); }
+  .verdict { padding: 0; font-size: 0.62rem; }
+
+  .tools { width: auto; }
+}
+
+@media (max-width: 52rem) and (orientation: portrait) {
+  .easel { position: sticky; top: 0; z-index: 2; }
+  html { scroll-padding-top: 50dvh; }
+}
+
+@media (max-width: 52rem) and (orientation: landscape) {
+  .easel { grid-template-rows: 70dvh auto; }
+}

@@ -40,3 +40,18 @@ test "with reduced motion, the scales settle at once" {
   wait(700ms)
   expect is_balanced(tab)
 }
+
+test "every step fits a phone" {
+  set_time_limit(120s)
+  tab = open_settled()
+  tab.resize(360, 740)
+  for step in ["Shape", "Pierce", "Comb", "Hang", "Print"] {
+    tab.click(step)
+    expect not tab.overflows_horizontally(css("html, [role=tabpanel], .choices button"))
+  }
+}
+
+test "random use never breaks the page" {
+  set_time_limit(120s)
+  open_settled().run_random_steps(60)
+}
