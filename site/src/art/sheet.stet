@@ -142,5 +142,6 @@ fn swag() -> List<Piece> {
     )
   }
 
-  pieces + placed(fittings.boss, Place { scale: 4.5 })
+  // Whichever of two neighbors is printed last covers the ends of both ropes.
+  pieces + [0.0, 1000].flat_map(x => placed(fittings.boss, Place { at: Point(x, 0), scale: 4.5 }))
 }
