@@ -1,5 +1,7 @@
 // Reads figures and drawings back from the page.
+import json
 import test_tabs { BrowserTab, css, open_tab, wait }
+import ./design/design { Design }
 import ./helpers { area_of_path, number }
 
 // A page whose first weighing is over.
@@ -37,9 +39,6 @@ pub fn is_balanced(tab: BrowserTab) -> Bool {
     and figures(tab).count(figure => (figure - area).abs() < 0.01) == 2
 }
 
-// Begins a stroke down the right side of the first plume, which is `shift` mm from where it starts.
-pub fn comb(tab: BrowserTab, shift: F64) {
-  tab.point_at(css("#stage"), shift + 100, 70)
-  tab.pointer_down()
-  tab.point_at(css("#stage"), shift + 110, 90)
+pub fn saved_design(tab: BrowserTab) -> Design {
+  json.try_decode<Design>(tab.stored(:local, "design") else "") else panic("no design is saved")
 }

@@ -1,14 +1,30 @@
-import test_tabs { css, wait }
-import ../reading { beam_angle, comb, is_balanced, open_settled, path_of, settle }
+import test_tabs { BrowserTab, css, wait }
+import ../helpers { number }
+import ../reading { beam_angle, is_balanced, open_settled, path_of, settle }
 
 with test_tabs
+
+// Down the right side of the plume.
+fn begin_stroke(tab: BrowserTab) {
+  tab.point_at(css("#stage"), 100, 70)
+  tab.pointer_down()
+  tab.point_at(css("#stage"), 110, 90)
+}
+
+test "the comb is under the pointer, in a wide window or a tall one" {
+  tab = open_settled()
+  tab.resize(each(1000, 1900), 800)
+  begin_stroke(tab)
+  center = ["cx", "cy"].map(name => number(tab.attribute(css(".comb"), name) else ""))
+  expect Point(center[0], center[1]).distance(Point(110, 90)) < 1
+}
 
 test "combing changes the plume's shape and never its weight" {
   tab = open_settled()
   before = path_of(tab, "plume")
   tab.click("Comb")
   tab.click(each("Sweep", "Curl"))
-  comb(tab, 0)
+  begin_stroke(tab)
   expect path_of(tab, "plume") != before and is_balanced(tab) and tab.count(css(".comb")) == 1
   tab.pointer_up()
   expect tab.count(css(".comb")) == 0
@@ -19,13 +35,13 @@ test "combing changes the plume's shape and never its weight" {
 test "Escape takes back a stroke, and empty scales can't be combed" {
   tab = open_settled()
   before = path_of(tab, "plume")
-  comb(tab, 0)
+  begin_stroke(tab)
   tab.press("escape")
   tab.pointer_up()
   expect path_of(tab, "plume") == before and tab.count(css(".comb")) == 0
   tab.click("Lift the heart")
   settle()
-  comb(tab, 0)
+  begin_stroke(tab)
   tab.pointer_up()
   expect tab.is_disabled("Undo")
 }

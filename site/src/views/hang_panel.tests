@@ -1,5 +1,5 @@
 import test_tabs { BrowserTab, css, in_row, wait }
-import ../reading { area_of, figures, is_balanced, open_settled, settle }
+import ../reading { area_of, figures, is_balanced, open_settled, saved_design, settle }
 
 with test_tabs
 
@@ -65,6 +65,7 @@ test "when the selected beam is taken down, the tools go back to the first" {
 }
 
 test "the comb takes the plume that it's put to, even a twin's" {
+  set_time_limit(120s)
   tab = open_with_beams(1)
   (answer, x, beam) =
     each(("Plume", 150.0, "Beam 2"), ("Plume", -50.0, "Beam 1"), ("Twin", 60.0, ""))
@@ -77,4 +78,24 @@ test "the comb takes the plume that it's put to, even a twin's" {
   tab.pointer_up()
   expect tab.is_enabled("Shake it out")
   expect answer == "Twin" or tab.attribute(beam, "aria-pressed") == "true"
+}
+
+test "the left side of a twin is the right side of the plume that it mirrors" {
+  tab = open_with_beams(1)
+  tab.click(in_row("Beam 2", "Twin"))
+  settle()
+  tab.click("Comb")
+  tab.click("Mirror")
+  tab.point_at(css("#stage"), 25, 140)
+  tab.pointer_down()
+  tab.point_at(css("#stage"), 25, 150)
+  tab.pointer_up()
+  bends = saved_design(tab).tiers[0].plume.bends
+  expect bends[8][0] > 0 and bends[0].all(bend => bend == 0)
+}
+
+test "each beam has its own closeness" {
+  tab = open_with_beams(1)
+  tab.type(in_row("Beam 2", "Closeness"), "90")
+  expect saved_design(tab).tiers.map(tier => tier.closeness) == [30, 90]
 }

@@ -1,5 +1,6 @@
 import test_tabs { BrowserTab, TestFile, css, open_tab }
-import ../reading { open_settled, path_of, settle }
+import ../design/print { Print }
+import ../reading { open_settled, path_of, saved_design, settle }
 
 with test_tabs
 
@@ -40,10 +41,10 @@ test "a stencil is black and in register, and the print doesn't stay so" {
   tab.click("Both inks")
   tab.type("Off register", "50")
   tab.type("Grain", "25")
-  print = download(tab).text()
-  expect print.contains(pink) and not print.contains("rgb(0,0,0)")
-  expect print.contains(`multiply" transform="translate(5,3)`)
-    and print.contains(`fill-opacity="0.25"`)
+  both = download(tab).text()
+  expect both.contains(pink) and not both.contains("rgb(0,0,0)")
+  expect both.contains(`multiply" transform="translate(5,3)`)
+    and both.contains(`fill-opacity="0.25"`)
 }
 
 test "a print that's pulled while the plume is growing has the whole plume" {
@@ -64,4 +65,18 @@ test "the caption gives the file's size" {
   height = (download(tab).text().cut_text(`width="420mm" height="`).1 else "").cut('m').0
   rounded = (height.to_float() else 0).to_fixed(0)
   expect tab.texts(css(".caption")) == ["420 × {rounded} mm. Strips join end to end."]
+}
+
+test "the controls for repeats change the print" {
+  tab = open_settled()
+  tab.click("Print")
+  tab.click("Collar")
+  tab.type("Repeats", "1")
+  tab.type("Overlap", "90")
+  tab.click("Pink sheet")
+  tab.click("Face alternate ways")
+  stamps = download(tab).text().split('<').list().filter(tag => tag.starts_with("use "))
+  expect stamps.size == 4 + 6 and not stamps.any(tag => tag.contains("scale(-"))
+  expect saved_design(tab).print
+    == Print { layout: :collar, pairs: 1, overlap: 90, alternates: false }
 }

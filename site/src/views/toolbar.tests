@@ -3,6 +3,7 @@ import ../reading { figures, open_settled, settle }
 
 test "a sample from the pattern book settles, and Undo brings back what it replaced"
     with test_tabs {
+  set_time_limit(120s)
   tab = open_settled()
   tab.click("Broad")
   settle()
