@@ -1,11 +1,11 @@
 import widgets/shortcuts { Listener }
 import widgets/toasts { ToastList }
 import ./scene
-import ./views/tools { Tools }
 import ./views/ledger { Ledger }
 import ./views/print_panel { Proof }
 import ./views/stage { Stage }
 import ./views/toolbar { Toolbar }
+import ./views/tools { Tools }
 
 view Page() {
   var keys = Listener()

@@ -22,11 +22,14 @@ pub fn svg_file(sheet: Sheet, settings: Print, edition: Edition) -> Text {
   }
 
   (width, height) = (sheet_width, sheet.height)
+  ground = if edition == :print { paper } else { "white" }
   file: Html = """
-    <svg xmlns="http://www.w3.org/2000/svg" width="{ratio(width, 10)}mm" height="{ratio(height, 10)}mm" viewBox="0 0 {width} {height}" preserveAspectRatio="none">
+    <svg xmlns="http://www.w3.org/2000/svg"
+      width="{ratio(width, 10)}mm" height="{ratio(height, 10)}mm"
+      viewBox="0 0 {width} {height}" preserveAspectRatio="none">
     <title>A Heart’s Worth of Feathers</title>
     <defs>{grain_pattern(height)}</defs>
-    <rect width="{width}" height="{height}" fill="{if edition == :print { paper } else { "white" }}"/>
+    <rect width="{width}" height="{height}" fill="{ground}"/>
     {plates}
     </svg>
     """
@@ -39,7 +42,8 @@ fn grain_pattern(height: Int) -> Html {
   tile_height = ratio(height, max(1, nearest(F64(height) / tile_width)))
   dots: List<Html> = flecks.map(it => "<path d='{it.path}' stroke-width='{it.width}'/>")
   """
-    <pattern id="grain" width="{tile_width}" height="{tile_height}" patternUnits="userSpaceOnUse" viewBox="0 0 {grain_tile} {grain_tile}" preserveAspectRatio="none">
+    <pattern id="grain" width="{tile_width}" height="{tile_height}" patternUnits="userSpaceOnUse"
+      viewBox="0 0 {grain_tile} {grain_tile}" preserveAspectRatio="none">
     <g stroke="white" stroke-linecap="round">{dots}</g>
     </pattern>
     """
@@ -51,11 +55,13 @@ fn plate(sheet: Sheet, settings: Print, ink: Ink, color: picture.Color) -> Html 
   stamps: List<Html> =
     sheet.places.map(it => "<use href='#stamp-{Int(ink)}' transform='{transform(it)}'/>")
   """
-    <g id="{ink.name}" style="mix-blend-mode:multiply" transform="{transform(slip)}" stroke-linecap="round" stroke-linejoin="round">
+    <g id="{ink.name}" style="mix-blend-mode:multiply" transform="{transform(slip)}"
+      stroke-linecap="round" stroke-linejoin="round">
     <defs><g id="stamp-{Int(ink)}">{paths(sheet.stamp, ink, color)}</g></defs>
     {stamps}
     {paths(sheet.trim, ink, color)}
-    <rect x="-20" y="-20" width="{sheet_width + 40}" height="{sheet.height + 40}" fill="url(#grain)" fill-opacity="{between(0, 1, settings.grain)}"/>
+    <rect x="-20" y="-20" width="{sheet_width + 40}" height="{sheet.height + 40}"
+      fill="url(#grain)" fill-opacity="{between(0, 1, settings.grain)}"/>
     </g>
     """
 }

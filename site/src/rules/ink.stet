@@ -32,6 +32,7 @@ fn area(corners: [Corner]) -> Int {
   var previous = corners.last() else return 0
   var total = 0
   for i, corner in corners {
+    // The total covers the edges that end at the corners so far.
     invariant total == swept(corners, i)
     invariant previous == corners[if i == 0 { corners.size - 1 } else { i - 1 }]
 
