@@ -5,7 +5,7 @@ import ../rules/load { Load, sized_for }
 import ./plume { Form }
 
 // From the lightest heart, to the load that the heaviest one puts on the fourth beam.
-type SquareMm = Int where 150 <= it <= 40_000
+type SquareMm = Int where 100 <= it <= 45_000
 
 fn polygon(mark: Mark) -> List<Point> {
   mark.outline.map(corner => Point(F64(corner.x), F64(corner.y)))
