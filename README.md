@@ -37,11 +37,11 @@ It's written in Stet, whose pages are experimental. It has only been tried in Ch
 The proofs are about calls that return. They don't rule out a panic.
 
 **An answer has exactly as much ink as its load.**
-Proved: the marks of every answer add up, by the shoelace formula, to all that hangs on the other side
-of its beam.
+Proved: the marks of every plume and answering heart add up, by the shoelace formula, to all that
+hangs on the other side of its beam.
 Only tested: that barbs don't overlap and holes stay inside the heart and apart, so that this sum is
-the paper that's really covered; that a grown plume has all its barbs and a small drop; and that the
-paths on the page have those areas.
+the paper that's really covered; that a grown plume has all its barbs and a small drop; that a twin
+mirrors its pair; and that the paths on the page have those areas.
 
 **A beam is level exactly when its two sides carry equal ink.**
 Proved: at every moment, a beam's tilt is zero just when its two weights are equal, the heavier side

@@ -7,9 +7,11 @@ import ./mobile { Hanging, Mobile, Rig, hang, rigs_for }
 pub type Ornament {
   pub readonly tiers: List<Tier>,
   pub readonly heart: Load,
+  // A twin's load only holds its weight, since it's drawn by mirroring the other side.
   pub readonly answers: List<Frozen<Load>>,
   pub readonly beams: List<Hanging>,
 }
+  claim @answers.size == @tiers.size
   // Each answer has exactly as much ink as all that hangs on the other side of its beam.
   claim every i in 0..@answers.size {
     @answers[i].ink == @heart.ink + @answers[..i].sum(it => it.ink)
