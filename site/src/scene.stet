@@ -6,6 +6,9 @@ import ./studio
 pub var weighing = Weighing.of(studio.design.tiers)
 pub live mobile = @weighing.mobile()
 
+// Whatever changes the design, the scales hear of it. Page tests check this after every event.
+tested claim @weighing.ornament.tiers == studio.design.tiers
+
 pub fn set_lifted(is_lifted: Bool) { @weighing.set_lifted(is_lifted) }
 
 task set_down_first_heart {

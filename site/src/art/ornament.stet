@@ -11,16 +11,25 @@ pub type Ornament {
   pub readonly answers: List<Frozen<Load>>,
   pub readonly beams: List<Hanging>,
 }
-  claim @answers.size == @tiers.size
+  claim @answers.size == @tiers.size and @beams.size == @tiers.size
+  claim @tiers.size > 0 and @heart == @tiers[0].heart.load()
   // Each answer has exactly as much ink as all that hangs on the other side of its beam.
   claim every i in 0..@answers.size {
     @answers[i].ink == @heart.ink + @answers[..i].sum(it => it.ink)
   }
 
-pub fn Ornament.of(tiers: [Tier]) -> Ornament { grown(tiers, [], []) }
+pub fn Ornament.of(tiers: [Tier]) -> Ornament {
+  claim result.tiers == tiers
+
+  grown(tiers, [], [])
+}
 
 // Growing a plume takes a while, so those that haven't changed are kept.
-pub fn Ornament.redesigned(self, tiers: [Tier]) -> Ornament { grown(tiers, @tiers, @answers) }
+pub fn Ornament.redesigned(self, tiers: [Tier]) -> Ornament {
+  claim result.tiers == tiers
+
+  grown(tiers, @tiers, @answers)
+}
 
 fn grown(tiers: [Tier], old_tiers: [Tier], old_answers: [Frozen<Load>]) -> Ornament {
   heart = tiers[0].heart.load()

@@ -50,3 +50,12 @@ test "the beams keep their size while the plume is held" {
   weighing.pass_time(5000)
   expect weighing.mobile().pans[0].place.at.x > before[0].place.at.x
 }
+
+test "one long frame both lands the heart and settles the scales" {
+  var weighing = Weighing.of([Tier {}])
+  weighing.set_lifted(false)
+  weighing.pass_time(3649)
+  expect not weighing.is_at_rest()
+  weighing.pass_time(1)
+  expect weighing.is_at_rest() and weighing.mobile() == weighing.ornament.mobile()
+}

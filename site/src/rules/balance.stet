@@ -39,6 +39,9 @@ pub type Scales {
 }
   claim @beams.size == @are_twins.size
   claim every i in 0..@beams.size { @beams[i].load == ink_below(@heart, @beams, i) }
+  claim every i in 0..@beams.size {
+    if @are_twins[i] { @beams[i].answer == @beams[i].load }
+  }
   claim if @ms_to_settle == 0 {
     every beam in @beams { beam.tilt == 0 }
   }
@@ -54,6 +57,7 @@ pub fn Scales.new() -> Scales {
 // Puts a heart of this weight on the scales, which will have settled `settles_in` ms from now.
 pub fn Scales.weigh(edit self, heart: Size, are_twins: [Bool], settles_in: Size) {
   claim @heart == heart and @beams.size == are_twins.size and @ms_to_settle == settles_in
+  claim @are_twins == are_twins
 
   beams = rehung(@beams, heart, are_twins, left: settles_in, passed: 0)
   self = Scales { heart, beams, are_twins, ms_to_settle: settles_in }
@@ -69,7 +73,7 @@ pub fn Scales.keep_beams(edit self, count: Size) {
 // however that time is cut into frames.
 pub fn Scales.pass_time(edit self, ms: Size) {
   claim @ms_to_settle == max(0, old @ms_to_settle - ms)
-  claim @heart == old @heart and @beams.size == old @beams.size
+  claim @heart == old @heart and @beams.size == old @beams.size and @are_twins == old @are_twins
 
   left = max(0, @ms_to_settle - ms)
   beams = rehung(@beams, @heart, @are_twins, left: left, passed: ms)
@@ -80,6 +84,10 @@ pub fn Scales.pass_time(edit self, ms: Size) {
 fn rehung(before: [Beam], heart: Size, are_twins: [Bool], left: Size, passed: Size) -> List<Beam> {
   claim result.size == are_twins.size
   claim every i in 0..result.size { result[i].load == ink_below(heart, result, i) }
+  claim every i in 0..result.size {
+    if are_twins[i] { result[i].answer == result[i].load }
+  }
+
   claim if left == 0 {
     every beam in result { beam.tilt == 0 }
   }
