@@ -1,7 +1,7 @@
 // The beams, pans and cords, in millimeters. They weigh nothing.
 import math { pi }
 import ../geometry { Place, Point, origin }
-import ./picture { Paint, Piece, disc, fill, line, placed, xy }
+import ./picture { Paint, Piece, disc, fill, ink_in, line, placed, xy }
 
 // A lotus flower, ten units tall, that opens upward from the origin.
 pub const lotus: List<Piece> = [
@@ -24,6 +24,8 @@ pub fn grip_of(arm: F64) -> Point { Point(-arm, 0) + Point(-9, 6) * stoutness(ar
 
 // A beam that turns about the origin.
 pub fn beam(arm: F64) -> List<Piece> {
+  claim ink_in(result) == 0
+
   scale = stoutness(arm)
   end = (arm / scale + 2).round_to(2)
   bar = Piece {
@@ -66,6 +68,8 @@ pub fn block_band_length(pairs: Int) -> Int { block_pitch * pairs + 10 }
 
 // A beaded cord that hangs from the origin.
 pub fn cord(length: F64, scale: F64) -> List<Piece> {
+  claim ink_in(result) == 0
+
   beads = [-5.0, 5.0].map(along => disc(Point(0, length * 0.42 + along * scale), 1.4 * scale))
   [
     line(:blue, 0.7 * scale, "M0,0L{xy(Point(0, length))}"),
@@ -76,6 +80,8 @@ pub fn cord(length: F64, scale: F64) -> List<Piece> {
 
 // A bowl around the origin, on two cords that meet `drop` above it.
 pub fn pan(radius: F64, drop: F64, paint: Paint) -> List<Piece> {
+  claim ink_in(result) == 0
+
   scale = radius / 26
   (hook, rim) = (Point(0, -drop / scale), Point(24.5, -7))
   knot = hook + Point(0, 11)

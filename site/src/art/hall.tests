@@ -7,7 +7,7 @@ type Tilt = Int where -1300 <= it <= 1300
 
 fn holds_the_beam(tiers: [Tier], tilt: Tilt) -> Bool {
   ornament = Ornament.of(tiers)
-  mobile = hang("", ornament.beams.map(beam => Hanging { ..beam, tilt }))
+  mobile = hang(ornament.heart.drawing(), ornament.beams.map(beam => Hanging { ..beam, tilt }))
   hands = Hall.around(ornament.rigs()).pieces(mobile).filter(piece => piece.part == :hand)
   hands.size == 1 and hands[0].place.at.distance(mobile.grip) < 0.01
 }

@@ -3,9 +3,9 @@ import ../design/design { Answer, Tier }
 import ../design/percent { between }
 import ../geometry { Bounds, Place, Point, origin, ratio }
 import ../rules/ink { ink_per_square_mm, steps_per_mm }
-import ../rules/load { Load }
+import ../rules/load { Drawing, Load }
 import ./fittings
-import ./picture { Paint, Part, Piece, placed }
+import ./picture { Paint, Part, Piece, ink_in, placed }
 
 // The measurements of one beam. Its arms are equal, and its pans hang `drop` below it.
 pub data Rig { arm: F64, drop: F64, pan: F64, bounds: Bounds }
@@ -42,8 +42,8 @@ fn in_pan(load: Bounds, pan: F64) -> Bounds {
   load.joined(Bounds { left: -1.03, right: 1.03, bottom: 0.6 } * pan)
 }
 
-// One beam at one moment. `path` draws as much of its answer as has grown.
-pub data Hanging { rig: Rig, answer: Answer, path: Text, tilt: Int = 0 }
+// One beam at one moment. `drawing` is as much of its answer as has grown.
+pub data Hanging { rig: Rig, answer: Answer, drawing: Drawing, tilt: Int = 0 }
 
 // Where a beam's answer rests. A twin has its own pan for each one that it mirrors.
 pub data Pan { beam: Int, place: Place }
@@ -63,9 +63,21 @@ fn Mobile.within(self, place: Place) -> Mobile {
   }
 }
 
+// Each twin is credited with the ink on the other side of its beam.
+pub spec fn credits_twins(heart: Drawing, beams: [Hanging]) -> Bool {
+  every i in 0..beams.size {
+    if beams[i].answer == :twin {
+      beams[i].drawing.ink == heart.ink + beams[..i].sum(it => it.drawing.ink)
+    }
+  }
+}
+
 // The first heart is held `lift` above its pan.
-pub fn hang(heart: Str, beams: [Hanging], lift: F64 = 0) -> Mobile {
+pub fn hang(heart: Drawing, beams: [Hanging], lift: F64 = 0) -> Mobile {
   require beams.size > 0
+  claim if credits_twins(heart, beams) {
+    ink_in(result.pieces) == heart.ink + beams.sum(it => it.drawing.ink)
+  }
 
   (lower, top) = (beams[..beams.size - 1], beams[beams.size - 1])
   rig = top.rig
@@ -80,16 +92,23 @@ pub fn hang(heart: Str, beams: [Hanging], lift: F64 = 0) -> Mobile {
     Mobile { pieces: loaded_pan(rig, :heart, heart, lift), grip }
   }
 
-  pans: List<Pan> = [Pan { beam: lower.size, place: Place { at: Point(0, rig.drop) } }]
-  answer = match top.answer {
-    :plume => Mobile { pieces: loaded_pan(rig, :plume, top.path, 0), pans }
-    :heart => Mobile { pieces: loaded_pan(rig, :heart, top.path, 0), pans }
-    :twin => load.within(Place { is_mirrored: true })
-  }
-
+  answer = answering(load, top, lower.size)
   (left, right) = (load.within(Place { at: -end }), answer.within(Place { at: end }))
   pieces = left.pieces + right.pieces + placed(fittings.beam(rig.arm), turn)
   Mobile { pieces, pans: left.pans + right.pans, grip: left.grip }
+}
+
+// What hangs from the other end of the beam that carries `load`.
+fn answering(load: Mobile, beam: Hanging, index: Int) -> Mobile {
+  claim ink_in(result.pieces)
+    == (if beam.answer == :twin { ink_in(load.pieces) } else { beam.drawing.ink })
+
+  pans: List<Pan> = [Pan { beam: index, place: Place { at: Point(0, beam.rig.drop) } }]
+  match beam.answer {
+    :plume => Mobile { pieces: loaded_pan(beam.rig, :plume, beam.drawing, 0), pans }
+    :heart => Mobile { pieces: loaded_pan(beam.rig, :heart, beam.drawing, 0), pans }
+    :twin => load.within(Place { is_mirrored: true })
+  }
 }
 
 fn on_cord(mobile: Mobile, length: F64, rig: Rig) -> Mobile {
@@ -98,7 +117,9 @@ fn on_cord(mobile: Mobile, length: F64, rig: Rig) -> Mobile {
 }
 
 // A pan is printed in the other ink than its load, so it hides none of what's weighed.
-fn loaded_pan(rig: Rig, part: Part, path: Str, lift: F64) -> List<Piece> {
+fn loaded_pan(rig: Rig, part: Part, load: Drawing, lift: F64) -> List<Piece> {
+  claim ink_in(result) == load.ink
+
   (paint, pan_paint) = if part == :heart {
     (Paint.pink, Paint.blue)
   } else {
@@ -106,6 +127,6 @@ fn loaded_pan(rig: Rig, part: Part, path: Str, lift: F64) -> List<Piece> {
   }
 
   place = Place { at: Point(0, -lift), scale: ratio(1, steps_per_mm) }
-  pieces = fittings.pan(rig.pan, rig.drop, pan_paint) + [Piece { path, paint, place, part }]
-  placed(pieces, Place { at: Point(0, rig.drop) })
+  weighed = Piece { path: load.path, paint, place, part, ink: load.ink }
+  placed(fittings.pan(rig.pan, rig.drop, pan_paint) + [weighed], Place { at: Point(0, rig.drop) })
 }

@@ -3,6 +3,7 @@ import ../design/design { Tier }
 import ../geometry { Bounds }
 import ../rules/load { Load }
 import ./mobile { Hanging, Mobile, Rig, hang, rigs_for }
+import ./picture { ink_in }
 
 pub type Ornament {
   pub readonly tiers: List<Tier>,
@@ -17,6 +18,7 @@ pub type Ornament {
   claim every i in 0..@answers.size {
     @answers[i].ink == @heart.ink + @answers[..i].sum(it => it.ink)
   }
+  claim every i in 0..@beams.size { @beams[i].drawing.ink == @answers[i].ink }
 
 pub fn Ornament.of(tiers: [Tier]) -> Ornament {
   claim result.tiers == tiers
@@ -48,12 +50,18 @@ fn grown(tiers: [Tier], old_tiers: [Tier], old_answers: [Frozen<Load>]) -> Ornam
 
   rigs = rigs_for(tiers, heart, answers)
   beams = List.filled_by(tiers.size, i => {
-    Hanging { rig: rigs[i], answer: tiers[i].answer, path: answers[i].path() }
+    Hanging { rig: rigs[i], answer: tiers[i].answer, drawing: answers[i].drawing() }
   })
 
   Ornament { tiers, heart, answers, beams }
 }
 
-pub fn Ornament.mobile(self) -> Mobile { hang(@heart.path(), @beams) }
+pub fn Ornament.mobile(self) -> Mobile {
+  // All the ink that's credited is really hung, a twin's included.
+  claim ink_in(result.pieces) == @heart.ink + @answers.sum(it => it.ink)
+
+  hang(@heart.drawing(), @beams)
+}
+
 pub fn Ornament.rigs(self) -> List<Rig> { @beams.map(beam => beam.rig) }
 pub fn Ornament.bounds(self) -> Bounds { @beams[@beams.size - 1].rig.bounds }

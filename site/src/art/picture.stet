@@ -45,7 +45,11 @@ pub data Piece {
   // With a width, the path is a line. Without one, it's filled.
   line_width: F64? = none,
   part: Part = :trim,
+  // What a heart or a plume weighs.
+  ink: Int = 0,
 }
+
+pub spec fn ink_in(pieces: [Piece]) -> Int { pieces.sum(piece => piece.ink) }
 
 pub fn fill(paint: Paint, path: Str) -> Piece { Piece { path, paint } }
 
@@ -54,6 +58,8 @@ pub fn line(paint: Paint, width: F64, path: Str) -> Piece {
 }
 
 pub fn placed(pieces: [Piece], place: Place) -> List<Piece> {
+  claim ink_in(result) == ink_in(pieces)
+
   pieces.map(piece => Piece { ..piece, place: piece.place.within(place) })
 }
 

@@ -2,10 +2,11 @@
 import ../design/design { Tier }
 import ../geometry { Bounds, ratio }
 import ../rules/balance { Scales }
-import ../rules/load { Load }
+import ../rules/load { Drawing, Load }
 import ./hall { Hall }
 import ./mobile { Hanging, Mobile, Rig, hang }
 import ./ornament { Ornament }
+import ./picture { ink_in }
 
 const growing_ms = 3200
 const adjusting_ms = 900
@@ -179,27 +180,58 @@ fn Weighing.glide(edit self, ms: Size) {
 }
 
 pub fn Weighing.mobile(self) -> Mobile {
-  beams = List.filled_by(@ornament.tiers.size, i => {
+  // Once the heart is down, the ink that's hung is the ink on the scales, at every moment.
+  spec top = @scales.beams[@scales.beams.size - 1]
+  claim if @ms_to_land == 0 { ink_in(result.pieces) == top.load + top.answer }
+
+  beams = @hangings()
+  prove every i in 0..beams.size {
+    @scales.beams[i].load == @scales.heart + beams[..i].sum(it => it.drawing.ink)
+  } by {
+    load_is_all_below(@scales, beams, i)
+  }
+
+  fallen = 1 - ratio(@ms_to_land, lowering_ms)
+  hang(@ornament.heart.drawing(), beams, lift: lift_mm * (1 - fallen * fallen))
+}
+
+proof fn load_is_all_below(scales: Scales, beams: [Hanging], i: Int) {
+  require 0 <= i < beams.size and beams.size == scales.beams.size
+  require every j in 0..beams.size { beams[j].drawing.ink == scales.beams[j].answer }
+  claim scales.beams[i].load == scales.heart + beams[..i].sum(it => it.drawing.ink)
+
+  if i > 0 { load_is_all_below(scales, beams, i - 1) }
+}
+
+fn Weighing.hangings(self) -> List<Hanging> {
+  claim result.size == @scales.beams.size
+  claim every i in 0..result.size {
+    beam = @scales.beams[i]
+    result[i].tilt == beam.tilt
+      and result[i].drawing.ink == beam.answer
+      and (result[i].answer == :twin) == @scales.are_twins[i]
+  }
+
+  List.filled_by(@ornament.tiers.size, i => {
     Hanging {
       rig: @rigs[i],
       answer: @ornament.tiers[i].answer,
-      path: @answer_path(i),
+      drawing: @answer_drawing(i),
       tilt: @scales.beams[i].tilt,
     }
   })
-
-  fallen = 1 - ratio(@ms_to_land, lowering_ms)
-  hang(@ornament.heart.path(), beams, lift: lift_mm * (1 - fallen * fallen))
 }
 
 // Draws just the ink that's on the scales. A growing plume is the first barbs of the grown one.
-fn Weighing.answer_path(self, i: Int) -> Text {
+fn Weighing.answer_drawing(self, i: Int) -> Drawing {
+  claim result.ink == @scales.beams[i].answer
+
   (ink, grown) = (@scales.beams[i].answer, @ornament.answers[i].ink)
-  if ink == grown { return @ornament.beams[i].path }
+  if ink == grown { return @ornament.beams[i].drawing }
   if ink > grown or @ornament.tiers[i].answer != :plume {
-    return Load.answering(ink, @ornament.tiers[i].marks(ink)).path()
+    return Load.answering(ink, @ornament.tiers[i].marks(ink)).drawing()
   }
 
   marks = @ornament.answers[i].marks
-  Load.answering(ink, marks[..marks.size - 1]).path()
+  Load.answering(ink, marks[..marks.size - 1]).drawing()
 }

@@ -1,13 +1,19 @@
 import ../design/design { Design }
 import ../geometry { nearest }
 import ../helpers { area_of_path }
+import ./picture { Piece }
+
+// The ink of a heart or a plume, from its path data and the size that it's hung at.
+fn measured(piece: Piece) -> Int {
+  nearest(area_of_path(piece.path) * (100 * piece.place.scale).powi(2) * 20_000)
+}
 
 // For each beam, the angle that it's drawn at and how much more ink is drawn
 // on its left than on its right. A beam's pieces are its load's, its answer's and then its own.
 fn as_drawn(weighing: Weighing) -> List<(F64, Int)> {
   var inks = List<Int>(), beams = List<(F64, Int)>()
   for piece in weighing.mobile().pieces {
-    if piece.part is :heart | :plume { inks.push(nearest(area_of_path(piece.path) * 20_000)) }
+    if piece.part is :heart | :plume { inks.push(measured(piece)) }
     if piece.part != :beam { continue }
     (some(right), some(left)) = (inks.pop(), inks.pop()) else panic("a beam has two sides")
     inks.push(left + right)
@@ -31,6 +37,10 @@ test "a beam is drawn level just when equal ink is drawn on it" (from: Design, t
   var weighing = settled(from.tiers)
   weighing.redesign(to.tiers)
   weighing.pass_time(ms)
+  for piece in weighing.mobile().pieces {
+    expect piece.ink == (if piece.part is :heart | :plume { measured(piece) } else { 0 })
+  }
+
   for (angle, excess) in as_drawn(weighing) {
     expect (angle == 0) == (excess == 0) and (angle < 0) == (excess > 0)
   }
@@ -58,4 +68,12 @@ test "one long frame both lands the heart and settles the scales" {
   expect not weighing.is_at_rest()
   weighing.pass_time(1)
   expect weighing.is_at_rest() and weighing.mobile() == weighing.ornament.mobile()
+}
+
+test "a twin of a twin of a twin hangs eight hearts and eight plumes, all of one weight" {
+  weighing = settled([Tier {}] + List.filled(3, Tier { answer: :twin }))
+  for part in [picture.Part.heart, :plume] {
+    inks = weighing.mobile().pieces.filter(piece => piece.part == part).map(measured)
+    expect inks == List.filled(8, weighing.ornament.heart.ink)
+  }
 }

@@ -73,6 +73,15 @@ pub fn Load.path(self) -> Text {
   path
 }
 
+// A load's path data, with the ink that it was weighed at. Only a load can make one.
+pub type Drawing { pub readonly path: Text, pub readonly ink: Int }
+
+pub fn Load.drawing(self) -> Drawing {
+  claim result.ink == @marks.sum(covered)
+
+  Drawing { path: @path(), ink: @ink }
+}
+
 fn add_polygon(edit path: Text, corners: [Corner]) {
   var pen = corners.first() else return
   path.add("M{pen.x},{pen.y}l")
