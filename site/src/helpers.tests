@@ -27,9 +27,9 @@ pub fn signed_area(polygon: [Point]) -> F64 {
   area
 }
 
-// The square millimeters that a heart's or a plume's path data fills, read back from its text.
-pub fn area_of_path(path: Str) -> F64 {
-  var area = 0.0
+// A heart's or a plume's path data, read back from its text.
+pub fn polygons_of(path: Str) -> List<List<Point>> {
+  var polygons = List<List<Point>>()
   for subpath in path.split('z') {
     var pen = Point(0, 0), polygon = List<Point>()
     for step in subpath.replace("M", "").replace("l", "").words() {
@@ -38,10 +38,13 @@ pub fn area_of_path(path: Str) -> F64 {
       polygon.push(pen)
     }
 
-    area += signed_area(polygon)
+    polygons.push(polygon)
   }
 
-  area / 10_000
+  polygons
 }
+
+// The square millimeters that such a path fills.
+pub fn area_of_path(path: Str) -> F64 { polygons_of(path).sum(signed_area) / 10_000 }
 
 pub fn number(text: Str) -> F64 { text.to_float() else panic("that isn't a number") }

@@ -1,5 +1,9 @@
+import ../coverage { SquareMm, covers_its_weight }
 import ../geometry { depth_in, origin }
 import ../helpers { crosses_itself, signed_area }
+import ../rules/ink { ink_per_square_mm }
+import ../rules/load { sized_for }
+import ./outline { Setting }
 
 test "a motif runs clockwise inside its circle" {
   for motif in Motif.all {
@@ -20,6 +24,49 @@ test "holes are inside the heart and apart, so each takes away its own area" (he
   solid = Heart { ..heart, pattern: :solid, punches: [] }
   expect signed_area(edge) > 0 and heart.load().ink > 0
   expect (heart.load().ink < solid.load().ink) == (holes.size > 0)
+}
+
+test "a heart covers just the paper that it weighs, as a load or as an answer" (
+  heart: Heart,
+  area: SquareMm,
+) {
+  ink = area * ink_per_square_mm
+  answer = Load.answering(ink, sized_for([heart.shape()], ink))
+  expect covers_its_weight(heart.load()) and covers_its_weight(answer)
+  expect answer.marks.size == 2 and answer.marks[1].ink() < ink / 100
+}
+
+// Each handle is in a corner of its box, which two of the bits choose.
+fn extreme_outline(bits: Int) -> Outline {
+  var outline = Cut.plump.outline()
+  for i in 0..5 {
+    corner = bits >> (2 * i)
+    outline.settings[i] = Setting { across: 100 * (corner % 2), down: 100 * (corner / 2 % 2) }
+  }
+
+  outline
+}
+
+test "the lightest and the heaviest hearts are within the range of ink that's tested" {
+  outlines = List.filled_by(1024, extreme_outline).sorted_by(it => Heart { outline: it }.load().ink)
+  expect outlines.all(outline => covers_its_weight(Heart { outline, size: 0 }.load()))
+
+  punches = List.filled_by(101 * 101, i => Punch {
+    motif: :bead,
+    across: i % 101,
+    down: i / 101,
+    size: 100,
+  })
+
+  deepest_first = punches.sorted_by(
+    it => geometry.nearest(-1000 * depth_in(outlines[0].points(), it.hole().center))
+  )
+  lightest = Heart { outline: outlines[0], size: 0, punches: deepest_first }.load()
+  heaviest = Heart { outline: outlines[1023], size: 100 }.load()
+  expect covers_its_weight(lightest)
+  expect [lightest.ink, 8 * heaviest.ink].all(
+    ink => SquareMm.of(ink / ink_per_square_mm) is not none
+  )
 }
 
 test "each pattern pierces both sides alike" {
