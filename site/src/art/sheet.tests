@@ -1,5 +1,9 @@
 import ../design/design { Design, Tier }
 import ../design/print { Layout, Pairs }
+import ../design/extremes { extreme_design }
+import ./picture { Ink }
+import ./svg_file { slip_of }
+import ./tracing { bounds_of, silhouette }
 
 // The stamps that would put ink near this point, each as it's placed relative to the point.
 fn stamps_near(sheet: Sheet, point: Point, reach: Point) -> List<(Int, Int, Bool)> {
@@ -37,4 +41,41 @@ test "every layout prints the heart and the plume that were weighed, at one scal
     expect loads.map(it => it.path) == [ornament.heart.path(), ornament.answers[0].path()]
     expect loads[0].place.scale == loads[1].place.scale
   }
+}
+
+// How much bare paper there is between the ink and each edge.
+fn margins(sheet: Sheet, settings: Print) -> Bounds {
+  stamp = silhouette(sheet.stamp)
+  points = silhouette(sheet.trim) + sheet.places.flat_map(place => stamp.map(it => place.apply(it)))
+  ink = bounds_of(Ink.all.flat_map(it => points.map(point => point + slip_of(it, settings))))
+  Bounds { ..ink, right: F64(sheet_width) - ink.right, bottom: F64(sheet.height) - ink.bottom }
+}
+
+fn expect_nothing_cut_off(design: Design) {
+  ornament = Ornament.of(design.tiers)
+  for layout in Layout.all {
+    settings = Print { ..design.print, layout }
+    sheet = Sheet.of(ornament, settings)
+    if layout == :garlands { continue }
+    bare = margins(sheet, settings)
+    expect bare.bottom > 0
+    expect layout == :border or (bare.left > 0 and bare.right > 0)
+    if layout == :pendant {
+      // It hangs from the top edge, which only its cord may touch.
+      expect sheet.stamp[0].path == "M0,0L0,110"
+      expect margins(Sheet { ..sheet, stamp: sheet.stamp[1..] }, settings).top > 0
+    } else {
+      expect bare.top > 0
+    }
+  }
+}
+
+test "nothing is cut off at an edge that doesn't join another sheet" (design: Design) {
+  set_time_limit(120s)
+  expect_nothing_cut_off(design)
+}
+
+test "nor with the sliders at their ends" (seed: u64) {
+  set_time_limit(120s)
+  expect_nothing_cut_off(extreme_design(seed))
 }

@@ -49,9 +49,12 @@ fn grain_pattern(height: Int) -> Html {
     """
 }
 
+// How far out of register an ink is printed.
+pub fn slip_of(ink: Ink, settings: Print) -> Point { ink.slip * between(0, 10, settings.slip) }
+
 // One ink's layer, which is multiplied onto the paper.
 fn plate(sheet: Sheet, settings: Print, ink: Ink, color: picture.Color) -> Html {
-  slip = Place { at: ink.slip * between(0, 10, settings.slip) }
+  slip = Place { at: slip_of(ink, settings) }
   stamps: List<Html> =
     sheet.places.map(it => "<use href='#stamp-{Int(ink)}' transform='{transform(it)}'/>")
   """
