@@ -12,6 +12,9 @@ import ./picture { Piece, disc, fill, line, placed, xy }
 // The long side of A3. Twice any number of pairs divides it.
 pub const sheet_width = 4200
 
+// A repeat's ink is taken to lie within this many steps of where it's put. seams.tests checks that.
+pub const reach_in_steps = 2
+
 // The trim is printed once, and the stamp is printed at each of the places.
 pub data Sheet { height: Int, trim: List<Piece> = [], stamp: List<Piece>, places: List<Place> }
 
@@ -81,7 +84,7 @@ fn border(ornament: Ornament, settings: Print) -> Sheet {
     trim: placed(block_band(8 * cells) + lotus_fringe(8 * cells), rail)
       + placed(block_band(8 * cells), Place { ..rail, at: Point(rail.at.x, bottom) }),
     stamp: pendant.centered(),
-    places: copies(settings.pairs, step, 2 * step).map(it => {
+    places: copies(settings.pairs, step, reach_in_steps * step).map(it => {
       Place {
         at: Point(F64(it.at) + 500 * unit, top),
         is_mirrored: it.is_odd and settings.alternates,
@@ -109,9 +112,9 @@ fn garlands(ornament: Ornament, settings: Print) -> Sheet {
   pendant = Pendant.of(ornament, width: F64(step) * settings.breadth(), cord: 225 * unit)
   row_step = nearest(pendant.bounds.bottom + 40 * unit)
   row_pairs = max(1, nearest(ratio(sheet_width, row_step) * 0.39))
-  places = copies(row_pairs, row_step, 2 * row_step).flat_map(row => {
+  places = copies(row_pairs, row_step, reach_in_steps * row_step).flat_map(row => {
     offset = Point(if row.is_odd { 500.0 } else { 0.0 }, 36) * unit
-    copies(settings.pairs, step, 2 * step).map(column => Place {
+    copies(settings.pairs, step, reach_in_steps * step).map(column => Place {
       at: Point(F64(column.at), F64(row.at)) + offset,
       is_mirrored: row.is_odd and settings.alternates,
     })
