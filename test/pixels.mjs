@@ -3,51 +3,7 @@
 import assert from "node:assert/strict";
 import { inPage } from "./support/chromium.mjs";
 
-const found = await inPage(async () => {
-  const pause = () => new Promise((resolve) => setTimeout(resolve, 100));
-
-  async function until(find) {
-    for (let tries = 0; tries < 600; tries++, await pause()) {
-      const value = await find();
-      if (value) return value;
-    }
-    throw new Error(`Gave up waiting for ${find}`);
-  }
-
-  async function click(label) {
-    const isWanted = (button) => button.textContent.trim() === label;
-    (await until(() => [...document.querySelectorAll("button")].find(isWanted))).click();
-  }
-
-  // Clicks a button that changes the print, and returns its image.
-  async function choose(label) {
-    const proof = () => document.querySelector("#proof");
-    const before = proof()?.src;
-    await click(label);
-    await until(() => proof()?.src && proof().src !== before);
-    return proof();
-  }
-
-  async function download(label, name) {
-    await click(label);
-    await until(async () => (await fetch(`/downloads/${name}`)).ok);
-    return Object.assign(new Image(), { src: `/downloads/${name}` });
-  }
-
-  async function pixels(image, width, height) {
-    await image.decode();
-    const pen = new OffscreenCanvas(width, height).getContext("2d");
-    pen.drawImage(image, 0, 0, width, height);
-    return pen.getImageData(0, 0, width, height).data;
-  }
-
-  // How many color values in a million are further than `leeway` from what they should be.
-  function misses(values, expectedAt, leeway) {
-    let count = 0;
-    for (let i = 0; i < values.length; i++) if (Math.abs(values[i] - expectedAt(i)) > leeway) count++;
-    return (1e6 * count) / values.length;
-  }
-
+const found = await inPage(async ({ choose, download, imageOf, pixels, misses }) => {
   // If a sheet looks the same when it's rolled halfway round, its edges join as its middle does.
   // The leeway is for antialiasing, which differs a little from one copy to the next.
   function seams(values, width) {
@@ -62,21 +18,20 @@ const found = await inPage(async () => {
   await choose("Print");
   for (const layout of ["Border", "Garlands"]) {
     const proof = await choose(layout);
-    const png = await download("Download PNG", `feathers-${layout.toLowerCase()}.png`);
-    const svg = await download("Download SVG", `feathers-${layout.toLowerCase()}.svg`);
-    await png.decode();
+    const png = await imageOf(await download(`feathers-${layout.toLowerCase()}.png`));
+    const svg = await imageOf(await download(`feathers-${layout.toLowerCase()}.svg`));
     const size = [png.naturalWidth, png.naturalHeight];
-    const shown = await pixels(proof, ...size);
+    const shown = pixels(proof, ...size);
     found[layout] = {
-      png: misses(await pixels(png, ...size), (i) => shown[i], 0),
-      svg: misses(await pixels(svg, ...size), (i) => shown[i], 0),
+      png: misses(pixels(png, ...size), (i) => shown[i], 0),
+      svg: misses(pixels(svg, ...size), (i) => shown[i], 0),
       ...seams(shown, size[0]),
     };
   }
 
-  const print = await pixels(await choose("Weighing"), 1400, 1000);
-  const pink = await pixels(await choose("Pink sheet"), 1400, 1000);
-  const blue = await pixels(await choose("Blue sheet"), 1400, 1000);
+  const print = pixels(await choose("Weighing"), 1400, 1000);
+  const pink = pixels(await choose("Pink sheet"), 1400, 1000);
+  const blue = pixels(await choose("Blue sheet"), 1400, 1000);
   const paper = print.slice(0, 4);
   found.overprint = misses(print, (i) => (paper[i % 4] * pink[i] * blue[i]) / 255 / 255, 4);
   found.violet = print.filter((red, i) => i % 4 === 0 && red < 70 && print[i + 1] < 40).length;

@@ -1,10 +1,11 @@
-// Opens the built site in Chromium, and serves whatever it downloads back at /downloads/.
+// Opens the built site in Chromium, and serves whatever it downloads back, once, at /downloads/.
 import { spawn } from "node:child_process";
 import { once } from "node:events";
 import { mkdtemp, readFile, rm } from "node:fs/promises";
 import { createServer } from "node:http";
 import { tmpdir } from "node:os";
 import { extname, join } from "node:path";
+import { pageTools } from "./page.mjs";
 
 const types = { ".html": "text/html", ".js": "text/javascript", ".svg": "image/svg+xml" };
 
@@ -13,6 +14,7 @@ async function serve(scratch) {
     const path = request.url === "/" ? "/index.html" : request.url;
     const root = path.startsWith("/downloads/") ? scratch : process.env.SITE;
     const body = await readFile(join(root, path)).catch(() => null);
+    if (root === scratch && body?.length) await rm(join(root, path));
     const type = types[extname(path)] ?? "application/octet-stream";
     response.writeHead(body?.length ? 200 : 404, { "content-type": type }).end(body);
   });
@@ -38,7 +40,7 @@ function connect(browser) {
   };
 }
 
-// Runs a function in the page, and returns its result.
+// Runs a function in the page, with the tools from page.mjs, and returns its result.
 export async function inPage(run) {
   const scratch = await mkdtemp(join(tmpdir(), "feathers-"));
   const server = await serve(scratch);
@@ -52,7 +54,7 @@ export async function inPage(run) {
     const { targetId } = await send("Target.createTarget", { url: "about:blank" });
     const { sessionId } = await send("Target.attachToTarget", { targetId, flatten: true });
     await send("Page.navigate", { url: `http://127.0.0.1:${server.address().port}/` }, sessionId);
-    const call = { expression: `(${run})()`, awaitPromise: true, returnByValue: true };
+    const call = { expression: `(${run})((${pageTools})())`, awaitPromise: true, returnByValue: true };
     const { result, exceptionDetails } = await send("Runtime.evaluate", call, sessionId);
     if (exceptionDetails) throw new Error(exceptionDetails.exception.description);
     return result.value;

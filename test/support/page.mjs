@@ -1,0 +1,88 @@
+// Tools for working the page and reading its pixels. This function is sent to the browser as text,
+// so it can't use anything outside itself.
+export function pageTools() {
+  const pause = () => new Promise((resolve) => setTimeout(resolve, 20));
+  const frame = () => new Promise(requestAnimationFrame);
+
+  async function until(find) {
+    for (let tries = 0; tries < 3000; tries++, await pause()) {
+      const value = await find();
+      if (value) return value;
+    }
+    throw new Error(`Gave up waiting for ${find}`);
+  }
+
+  function controls(label) {
+    const all = document.querySelectorAll("button, label, [role=menuitem]");
+    return [...all].filter((control) => control.textContent.trim() === label);
+  }
+
+  async function click(label) {
+    (await until(() => controls(label)[0])).click();
+    await frame();
+  }
+
+  // Sets every slider that has this label.
+  async function slide(label, value) {
+    await until(() => controls(label)[0]);
+    for (const { control: input } of controls(label)) {
+      input.value = value;
+      for (const type of ["input", "change"]) input.dispatchEvent(new Event(type, { bubbles: true }));
+    }
+  }
+
+  async function openSample(name) {
+    await click("Pattern book");
+    await click(name);
+  }
+
+  // Clicks a control that changes the print, and returns its image.
+  async function choose(label) {
+    const proof = () => document.querySelector("#proof");
+
+    // An earlier change mustn't be taken for this one.
+    for (let i = 0; i < 2; i++) await frame();
+    const before = proof()?.src;
+    await click(label);
+    await until(() => proof()?.src && proof().src !== before);
+    await proof().decode();
+    return proof();
+  }
+
+  // Waits for a download, and takes it out of the folder so that its name is free again.
+  async function downloaded(name) {
+    const found = await until(async () => {
+      const reply = await fetch(`/downloads/${name}`);
+      return reply.ok && reply;
+    });
+    return found.blob();
+  }
+
+  async function download(name) {
+    await click(name.endsWith(".png") ? "Download PNG" : "Download SVG");
+    return downloaded(name);
+  }
+
+  // The file is a Blob, or the text of an SVG.
+  async function imageOf(file) {
+    const blob = file instanceof Blob ? file : new Blob([file], { type: "image/svg+xml" });
+    const image = Object.assign(new Image(), { src: URL.createObjectURL(blob) });
+    await image.decode();
+    return image;
+  }
+
+  function pixels(image, width, height) {
+    const pen = new OffscreenCanvas(width, height).getContext("2d");
+    pen.drawImage(image, 0, 0, width, height);
+    return pen.getImageData(0, 0, width, height).data;
+  }
+
+  // How many color values in a million are further than `leeway` from what they should be.
+  function misses(values, expectedAt, leeway) {
+    let count = 0;
+    for (let i = 0; i < values.length; i++) if (!(Math.abs(values[i] - expectedAt(i)) <= leeway)) count++;
+    return (1e6 * count) / values.length;
+  }
+
+  return { controls, click, slide, openSample, choose, download, downloaded, imageOf, pixels, misses };
+}
