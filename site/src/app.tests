@@ -9,6 +9,14 @@ test "the heart is printed in pink alone, and the plume in blue" {
   expect tab.count(css("[data-ink=pink] [data-part=heart], [data-ink=blue] [data-part=plume]")) == 2
 }
 
+test "no fitting on the scales is drawn after a heart or a plume" {
+  tab = open_tab("/")
+  expect tab.count(
+    css("[data-part=beam] ~ [data-part=heart], [data-part=beam] ~ [data-part=plume]")
+  ) == 2
+  expect tab.count(css("[data-part=heart] ~ path, [data-part=plume] ~ path")) == 0
+}
+
 test "the heart's pan drops, and the plume grows until the beam is level" {
   tab = open_tab("/")
   expect area_of(tab, "plume") == 0 and figures(tab) == [0.0, 0.0]

@@ -140,8 +140,7 @@ const open_hand: List<Piece> = [
     C7.8,-10 7.2,-8.4 7.4,-7C11.6,-6 16,-6.6 20.4,-8.4C22.6,-8.8 23,-7 21.6,-6
     C17,-2.4 12,-.4 7,.4C4.6,1 3,2 1.6,3z
     """),
-  Piece { ..fill(:violet, disc(origin, 0.8)), place: Place { at: wrist_to_fingers }, part: :hand },
-]
+] + placed([fill(:violet, disc(origin, 0.8)).named(:hand)], Place { at: wrist_to_fingers })
 
 // His other hand holds the comb.
 const resting_arm: List<Piece> = placed(upper_arm, Place { at: Point(-26, -182), angle: 3.36 })

@@ -28,11 +28,7 @@ pub fn beam(arm: F64) -> List<Piece> {
 
   scale = stoutness(arm)
   end = (arm / scale + 2).round_to(2)
-  bar = Piece {
-    ..fill(:violet, "M-{end},-1.1L0,-2.5L{end},-1.1V1.1L0,2.5L-{end},1.1z"),
-    part: :beam,
-  }
-
+  bar = fill(:violet, "M-{end},-1.1L0,-2.5L{end},-1.1V1.1L0,2.5L-{end},1.1z").named(:beam)
   var pieces: List<Piece> = [bar]
   for side in [-1.0, 1.0] {
     pieces.append(placed(lotus, Place { at: Point(side * end, 0), angle: side * pi / 2 }))

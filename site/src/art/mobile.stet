@@ -2,10 +2,10 @@
 import ../design/design { Answer, Tier }
 import ../design/percent { between }
 import ../geometry { Bounds, Place, Point, origin, ratio }
-import ../rules/ink { ink_per_square_mm, steps_per_mm }
+import ../rules/ink { ink_per_square_mm }
 import ../rules/load { Drawing, Load }
 import ./fittings
-import ./picture { Paint, Part, Piece, ink_in, placed }
+import ./picture { Part, Piece, ink_in, placed, weighed }
 
 // The measurements of one beam. Its arms are equal, and its pans hang `drop` below it.
 pub data Rig { arm: F64, drop: F64, pan: F64, bounds: Bounds }
@@ -120,13 +120,7 @@ fn on_cord(mobile: Mobile, length: F64, rig: Rig) -> Mobile {
 fn loaded_pan(rig: Rig, part: Part, load: Drawing, lift: F64) -> List<Piece> {
   claim ink_in(result) == load.ink
 
-  (paint, pan_paint) = if part == :heart {
-    (Paint.pink, Paint.blue)
-  } else {
-    (Paint.blue, Paint.pink)
-  }
-
-  place = Place { at: Point(0, -lift), scale: ratio(1, steps_per_mm) }
-  weighed = Piece { path: load.path, paint, place, part, ink: load.ink }
-  placed(fittings.pan(rig.pan, rig.drop, pan_paint) + [weighed], Place { at: Point(0, rig.drop) })
+  pan = fittings.pan(rig.pan, rig.drop, if part == :heart { :blue } else { :pink })
+  lifted = placed([weighed(part, load)], Place { at: Point(0, -lift) })
+  placed(pan + lifted, Place { at: Point(0, rig.drop) })
 }

@@ -1,5 +1,7 @@
 // A picture is a list of pieces. Each ink is printed from the same list, in order.
-import ../geometry { Place, Point }
+import ../geometry { Place, Point, ratio }
+import ../rules/ink { steps_per_mm }
+import ../rules/load { Drawing }
 
 pub data Color { red: Int, green: Int, blue: Int }
 
@@ -37,16 +39,42 @@ fn thin(channel: Int, tone: Int) -> Int { 255 - (255 - channel) * tone / 100 }
 // Only hearts and plumes are weighed.
 pub type Part = heart | plume | beam | hand | trim
 
-pub data Piece {
+pub type Piece {
   // SVG path data.
-  path: Text,
-  paint: Paint,
-  place: Place = Place {},
+  pub readonly path: Text,
+  pub readonly paint: Paint,
+  pub readonly place: Place = Place {},
   // With a width, the path is a line. Without one, it's filled.
-  line_width: F64? = none,
-  part: Part = :trim,
+  pub readonly line_width: F64? = none,
+  pub readonly part: Part = :trim,
   // What a heart or a plume weighs.
-  ink: Int = 0,
+  pub readonly ink: Int = 0,
+}
+  // Hearts are solid pink and plumes are solid blue, and nothing else has any weight.
+  claim match @part {
+    :heart => @paint == :pink and @line_width is none
+    :plume => @paint == :blue and @line_width is none
+    else => @ink == 0
+  }
+
+fn Piece.is_weighed(self) -> Bool { @part is :heart | :plume }
+
+// A picture in the order that it's printed. Some fittings clear an ink, so the loads go last.
+pub type Layers { pub readonly fittings: List<Piece>, pub readonly loads: List<Piece> }
+  claim every piece in @fittings { piece.ink == 0 and piece.part != :heart and piece.part != :plume }
+  // From the first load on, no ink is cleared or thinned.
+  claim every piece in @loads {
+    every ink: Ink { (piece.paint.tone(ink) else 100) == 100 }
+  }
+
+pub fn Layers.of(pieces: [Piece]) -> Layers {
+  claim result.fittings.size + result.loads.size == pieces.size
+  claim ink_in(result.loads) == ink_in(pieces)
+
+  Layers {
+    fittings: pieces.filter(piece => not piece.is_weighed()),
+    loads: pieces.filter(piece => piece.is_weighed()),
+  }
 }
 
 pub spec fn ink_in(pieces: [Piece]) -> Int { pieces.sum(piece => piece.ink) }
@@ -55,6 +83,25 @@ pub fn fill(paint: Paint, path: Str) -> Piece { Piece { path, paint } }
 
 pub fn line(paint: Paint, width: F64, path: Str) -> Piece {
   Piece { path, paint, line_width: width }
+}
+
+// A heart or a plume, in millimeters.
+pub fn weighed(part: Part, drawing: Drawing) -> Piece {
+  require part is :heart | :plume
+
+  Piece {
+    path: drawing.path,
+    paint: if part == :heart { :pink } else { :blue },
+    place: Place { scale: ratio(1, steps_per_mm) },
+    part,
+    ink: drawing.ink,
+  }
+}
+
+pub fn Piece.named(self, part: Part) -> Piece {
+  require part is :beam | :hand and @part == :trim
+
+  Piece { ..self, part }
 }
 
 pub fn placed(pieces: [Piece], place: Place) -> List<Piece> {

@@ -4,7 +4,7 @@ import ../design/percent { between }
 import ../design/print { Print }
 import ../geometry { Place, Point, nearest, ratio }
 import ./grain { flecks, grain_tile }
-import ./picture { Ink, Piece, transform }
+import ./picture { Ink, Layers, Piece, transform }
 import ./sheet { Sheet, sheet_width }
 
 // A stencil is an ink's sheet in plain black, for a press that will add its own grain and slip.
@@ -55,18 +55,22 @@ pub fn slip_of(ink: Ink, settings: Print) -> Point { ink.slip * between(0, 10, s
 // One ink's layer, which is multiplied onto the paper.
 fn plate(sheet: Sheet, settings: Print, ink: Ink, color: picture.Color) -> Html {
   slip = Place { at: slip_of(ink, settings) }
-  stamps: List<Html> =
-    sheet.places.map(it => "<use href='#stamp-{Int(ink)}' transform='{transform(it)}'/>")
+  stamp = Layers.of(sheet.stamp)
   """
     <g id="{ink.name}" style="mix-blend-mode:multiply" transform="{transform(slip)}"
       stroke-linecap="round" stroke-linejoin="round">
-    <defs><g id="stamp-{Int(ink)}">{paths(sheet.stamp, ink, color)}</g></defs>
-    {stamps}
+    {stamped(2 * Int(ink), paths(stamp.fittings, ink, color), sheet.places)}
     {paths(sheet.trim, ink, color)}
+    {stamped(2 * Int(ink) + 1, paths(stamp.loads, ink, color), sheet.places)}
     <rect x="-20" y="-20" width="{sheet_width + 40}" height="{sheet.height + 40}"
       fill="url(#grain)" fill-opacity="{between(0, 1, settings.grain)}"/>
     </g>
     """
+}
+
+fn stamped(id: Int, drawing: List<Html>, places: [Place]) -> Html {
+  copies: List<Html> = places.map(it => "<use href='#stamp-{id}' transform='{transform(it)}'/>")
+  "<defs><g id='stamp-{id}'>{drawing}</g></defs>{copies}"
 }
 
 fn paths(pieces: [Piece], ink: Ink, color: picture.Color) -> List<Html> {

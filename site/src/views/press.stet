@@ -1,11 +1,11 @@
 // Prints a moving picture in two inks. Each ink is a layer that's multiplied onto the paper, so the
 // two make violet wherever they cross.
 import ../art/grain { flecks, grain_tile }
-import ../art/picture { Ink, Piece, transform }
+import ../art/picture { Ink, Layers, transform }
 import ../geometry { Bounds }
 
 // Each plate is an <svg> of its own, since a browser blurs a layer that's blended inside one.
-pub view Plate(ink: Ink, pieces: [Piece], frame: Bounds) {
+pub view Plate(ink: Ink, layers: Layers, frame: Bounds) {
   live seen = frame.moved(ink.slip * -0.55)
 
   <svg
@@ -14,7 +14,7 @@ pub view Plate(ink: Ink, pieces: [Piece], frame: Bounds) {
     viewBox="{@seen.left} {@seen.top} {@seen.width()} {@seen.height()}"
     aria-hidden="true"
   >
-    for i, piece in pieces key i {
+    for i, piece in layers.fittings + layers.loads key i {
       color = ink.color.thinned(piece.paint.tone(ink) else continue)
       <path
         d={piece.path}

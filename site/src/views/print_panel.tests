@@ -76,7 +76,9 @@ test "the controls for repeats change the print" {
   tab.click("Pink sheet")
   tab.click("Face alternate ways")
   stamps = download(tab).text().split('<').list().filter(tag => tag.starts_with("use "))
-  expect stamps.size == 4 + 6 and not stamps.any(tag => tag.contains("scale(-"))
+
+  // Each ornament is stamped once for its fittings, and once for its loads.
+  expect stamps.size == 2 * (4 + 6) and not stamps.any(tag => tag.contains("scale(-"))
   expect saved_design(tab).print
     == Print { layout: :collar, pairs: 1, overlap: 90, alternates: false }
 }

@@ -1,5 +1,5 @@
 import ../art/hall { Hall }
-import ../art/picture { Ink }
+import ../art/picture { Ink, Layers }
 import ../combing
 import ../scene
 import ../studio
@@ -9,9 +9,9 @@ import ./press { GrainPattern, Plate }
 
 pub view Stage() {
   live frame = scene.weighing.frame
-  live pieces = Hall.around(scene.weighing.rigs).pieces(scene.mobile)
+  live layers = Layers.of(Hall.around(scene.weighing.rigs).pieces(scene.mobile))
 
-  for ink in Ink.all { <Plate ink={ink} pieces={@pieces} frame={@frame}/> }
+  for ink in Ink.all { <Plate ink={ink} layers={@layers} frame={@frame}/> }
   <svg
     id="stage"
     viewBox="{@frame.left} {@frame.top} {@frame.width()} {@frame.height()}"
