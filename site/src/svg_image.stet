@@ -7,9 +7,17 @@ pub fn address_of(svg: Str) -> ObjectUrl {
   URL.any_create_object_url(Blob([svg], type: "image/svg+xml"))
 }
 
-// What an image shows, as a PNG file of this many pixels.
-pub fn png_of(image: HTMLImageElement, width: Int, height: Int) -> List<u8> {
-  await image.decode()
+// An SVG file as a PNG of this many pixels. It has an image of its own, since the one on the page
+// may be given another file while this waits.
+pub fn png_of(svg: Text, width: Int, height: Int) -> List<u8> {
+  (image, address) = (Image(), address_of(svg))
+  image.src = address
+  await image.decode() catch problem {
+    URL.revoke_object_url(address)
+    fail problem
+  }
+
+  URL.revoke_object_url(address)
   canvas = OffscreenCanvas(width, height)
   pen = canvas.get_context("2d") else panic("a new canvas has a 2D context")
   pen.draw_image(image, 0, 0, width, height)

@@ -17,8 +17,15 @@ export function pageTools() {
     return [...all].filter((control) => control.textContent.trim() === label);
   }
 
-  async function click(label) {
+  // Leaves the least gap that there can be between two of a person's events. The page's microtasks
+  // run, but no image loads and no frame is drawn.
+  async function press(label) {
     (await until(() => controls(label)[0])).click();
+    for (let i = 0; i < 1000; i++) await null;
+  }
+
+  async function click(label) {
+    await press(label);
     await frame();
   }
 
@@ -36,14 +43,15 @@ export function pageTools() {
     await click(name);
   }
 
-  // Clicks a control that changes the print, and returns its image.
-  async function choose(label) {
+  // Clicks a control that changes the print, and returns its image. `atOnce` runs before that's drawn.
+  async function choose(label, atOnce) {
     const proof = () => document.querySelector("#proof");
 
     // An earlier change mustn't be taken for this one.
     for (let i = 0; i < 2; i++) await frame();
     const before = proof()?.src;
-    await click(label);
+    await press(label);
+    await atOnce?.();
     await until(() => proof()?.src && proof().src !== before);
     await proof().decode();
     return proof();
@@ -77,6 +85,12 @@ export function pageTools() {
     return pen.getImageData(0, 0, width, height).data;
   }
 
+  function isSame(image, other, width, height) {
+    const [a, b] = [image, other].map((each) => new Uint32Array(pixels(each, width, height).buffer));
+    for (let i = 0; i < a.length; i++) if (a[i] !== b[i]) return false;
+    return true;
+  }
+
   // How many color values in a million are further than `leeway` from what they should be.
   function misses(values, expectedAt, leeway) {
     let count = 0;
@@ -84,5 +98,5 @@ export function pageTools() {
     return (1e6 * count) / values.length;
   }
 
-  return { controls, click, slide, openSample, choose, download, downloaded, imageOf, pixels, misses };
+  return { press, click, slide, openSample, choose, download, downloaded, imageOf, pixels, isSame, misses };
 }

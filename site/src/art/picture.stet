@@ -61,7 +61,9 @@ fn Piece.is_weighed(self) -> Bool { @part is :heart | :plume }
 
 // A picture in the order that it's printed. Some fittings clear an ink, so the loads go last.
 pub type Layers { pub readonly fittings: List<Piece>, pub readonly loads: List<Piece> }
-  claim every piece in @fittings { piece.ink == 0 and piece.part != :heart and piece.part != :plume }
+  claim every piece in @fittings {
+    piece.ink == 0 and piece.part != :heart and piece.part != :plume
+  }
   // From the first load on, no ink is cleared or thinned.
   claim every piece in @loads {
     every ink: Ink { (piece.paint.tone(ink) else 100) == 100 }

@@ -12,7 +12,12 @@ pub fn extreme_design(seed: u64) -> Design {
   var rng = random.new(seed), tiers = List<Tier>()
   for i in 0..=rng.below(most_beams) {
     answer = if i == 0 { Answer.plume } else { one_of(edit rng, Answer.all) }
-    tiers.push(Tier { answer, plume: plume(edit rng), heart: heart(edit rng), closeness: slider(edit rng) })
+    tiers.push(Tier {
+      answer,
+      plume: plume(edit rng),
+      heart: heart(edit rng),
+      closeness: slider(edit rng),
+    })
   }
 
   Design {
@@ -32,7 +37,10 @@ fn slider(edit rng: Rng) -> Percent { (rng.below(300) - 100).clamp(0, 100) }
 
 fn heart(edit rng: Rng) -> Heart {
   var outline = Cut.plump.outline()
-  for edit setting in outline.settings { setting = Setting { across: slider(edit rng), down: slider(edit rng) } }
+  for edit setting in outline.settings {
+    setting = Setting { across: slider(edit rng), down: slider(edit rng) }
+  }
+
   Heart {
     outline,
     size: slider(edit rng),
@@ -54,7 +62,9 @@ fn plume(edit rng: Rng) -> Plume {
   // Bending just the first joints lays a straight feather sideways, or hangs it below its pan.
   bent_joints = one_of(edit rng, [0, 1, 2, 7])
   for edit row in made.bends {
-    for joint in 0..bent_joints { row[joint] = rng.below(2 * sharpest_bend + 1) - sharpest_bend }
+    for joint in 0..bent_joints {
+      row[joint] = rng.below(2 * sharpest_bend + 1) - sharpest_bend
+    }
   }
 
   made

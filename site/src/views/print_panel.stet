@@ -159,9 +159,8 @@ fn download_svg() {
 action download_png() {
   skip if running
 
-  image = document.element("img#proof")
   name = "{@file_name}.png"
-  png = await svg_image.png_of(image, sheet_width, @sheet.height) catch _ {
+  png = await svg_image.png_of(@source, sheet_width, @sheet.height) catch _ {
     toasts.show("This browser couldn’t make the PNG. The SVG has the same picture.", kind: :error)
     return
   }
