@@ -41,7 +41,7 @@ function connect(browser) {
 }
 
 // Runs a function in the page, with the tools from page.mjs, and returns its result.
-export async function inPage(run) {
+export async function inPage(run, argument) {
   const scratch = await mkdtemp(join(tmpdir(), "feathers-"));
   const server = await serve(scratch);
   const flags = ["--headless", "--no-sandbox", "--remote-debugging-pipe", `--user-data-dir=${scratch}`];
@@ -54,7 +54,7 @@ export async function inPage(run) {
     const { targetId } = await send("Target.createTarget", { url: "about:blank" });
     const { sessionId } = await send("Target.attachToTarget", { targetId, flatten: true });
     await send("Page.navigate", { url: `http://127.0.0.1:${server.address().port}/` }, sessionId);
-    const call = { expression: `(${run})((${pageTools})())`, awaitPromise: true, returnByValue: true };
+    const call = { expression: `(${run})((${pageTools})(), ${JSON.stringify(argument)})`, awaitPromise: true, returnByValue: true };
     const { result, exceptionDetails } = await send("Runtime.evaluate", call, sessionId);
     if (exceptionDetails) throw new Error(exceptionDetails.exception.description);
     return result.value;
