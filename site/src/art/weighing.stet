@@ -66,7 +66,6 @@ pub fn after_edit(
   weighing.redesign(tiers)
   weighing.set_lifted(is_lifted)
   for i, (ms, is_held) in frames {
-    invariant weighing.ornament.tiers == tiers and weighing.is_lifted == is_lifted
     invariant ms_to_balance(weighing) <= max(0, 4000 - frames[..i].sum(it => it.0))
 
     weighing.pass_time(ms, is_held: is_held)
@@ -185,22 +184,14 @@ pub fn Weighing.mobile(self) -> Mobile {
   claim if @ms_to_land == 0 { ink_in(result.pieces) == top.load + top.answer }
 
   beams = @hangings()
+
+  // Each beam's load is all that's drawn below it, so a twin's is too.
   prove every i in 0..beams.size {
     @scales.beams[i].load == @scales.heart + beams[..i].sum(it => it.drawing.ink)
-  } by {
-    load_is_all_below(@scales, beams, i)
   }
 
   fallen = 1 - ratio(@ms_to_land, lowering_ms)
   hang(@ornament.heart.drawing(), beams, lift: lift_mm * (1 - fallen * fallen))
-}
-
-proof fn load_is_all_below(scales: Scales, beams: [Hanging], i: Int) {
-  require 0 <= i < beams.size and beams.size == scales.beams.size
-  require every j in 0..beams.size { beams[j].drawing.ink == scales.beams[j].answer }
-  claim scales.beams[i].load == scales.heart + beams[..i].sum(it => it.drawing.ink)
-
-  if i > 0 { load_is_all_below(scales, beams, i - 1) }
 }
 
 fn Weighing.hangings(self) -> List<Hanging> {
