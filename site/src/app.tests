@@ -41,6 +41,18 @@ test "lifting the heart empties the scales, and setting it down fills them again
   expect is_balanced(tab)
 }
 
+test "the page is level four seconds after an edit, whatever that interrupts" {
+  tab = open_settled()
+  tab.click("Lift the heart")
+  wait(1s)
+  tab.set_frame_rate(10)
+  tab.click("Set the heart on the scales")
+  wait(each(0ms, 300ms, 2s, 5s))
+  tab.click("Broad")
+  wait(4s)
+  expect is_balanced(tab)
+}
+
 test "with reduced motion, the scales settle at once" {
   tab = open_blank_tab()
   tab.set_reduced_motion(true)

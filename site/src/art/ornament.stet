@@ -19,6 +19,8 @@ pub type Ornament {
     @answers[i].ink == @heart.ink + @answers[..i].sum(it => it.ink)
   }
   claim every i in 0..@beams.size { @beams[i].drawing.ink == @answers[i].ink }
+  // So a print's beams are level.
+  claim every beam in @beams { beam.tilt == 0 }
 
 pub fn Ornament.of(tiers: [Tier]) -> Ornament {
   claim result.tiers == tiers
