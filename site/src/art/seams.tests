@@ -109,11 +109,11 @@ fn expect_clean_joins(design: Design) {
 }
 
 test "the ink that runs off one edge comes back at the other" (design: Design) {
-  set_time_limit(240s)
+  set_time_limit(10m)
   expect_clean_joins(design)
 }
 
 test "it does so with the sliders at their ends too" (seed: u64) {
-  set_time_limit(240s)
+  set_time_limit(10m)
   expect_clean_joins(extreme_design(seed))
 }

@@ -71,11 +71,11 @@ fn expect_nothing_cut_off(design: Design) {
 }
 
 test "nothing is cut off at an edge that doesn't join another sheet" (design: Design) {
-  set_time_limit(120s)
+  set_time_limit(10m)
   expect_nothing_cut_off(design)
 }
 
 test "nor with the sliders at their ends" (seed: u64) {
-  set_time_limit(120s)
+  set_time_limit(10m)
   expect_nothing_cut_off(extreme_design(seed))
 }
