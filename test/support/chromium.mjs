@@ -41,12 +41,26 @@ function connect(browser) {
 }
 
 // Runs a function in the page, with the tools from page.mjs, and returns its result.
-export async function inPage(run, argument) {
+export function inPage(run, argument) {
+  return onOneDevice((visit) => visit(run, argument));
+}
+
+// Gives `use` a function like inPage. Its visits share a profile, and each ends as a crash would.
+export async function onOneDevice(use) {
   const scratch = await mkdtemp(join(tmpdir(), "feathers-"));
   const server = await serve(scratch);
+  try {
+    return await use((run, argument) => visit(scratch, server, run, argument));
+  } finally {
+    server.close();
+    await rm(scratch, { recursive: true, force: true, maxRetries: 10 });
+  }
+}
+
+async function visit(scratch, server, run, argument) {
   const flags = ["--headless", "--no-sandbox", "--remote-debugging-pipe", `--user-data-dir=${scratch}`];
   const stdio = ["ignore", "ignore", "ignore", "pipe", "pipe"];
-  const browser = spawn(process.env.CHROME_PATH ?? "chromium", flags, { stdio, timeout: 240_000 });
+  const browser = spawn(process.env.CHROME_PATH ?? "chromium", flags, { stdio, detached: true, timeout: 240_000 });
   const exited = once(browser, "exit");
   try {
     const send = connect(browser);
@@ -59,9 +73,8 @@ export async function inPage(run, argument) {
     if (exceptionDetails) throw new Error(exceptionDetails.exception.description);
     return result.value;
   } finally {
-    browser.kill();
+    // The browser leads a group of its own, so this also ends the helper that writes its storage.
+    process.kill(-browser.pid, "SIGKILL");
     await exited;
-    server.close();
-    await rm(scratch, { recursive: true, force: true, maxRetries: 10 });
   }
 }

@@ -98,5 +98,5 @@ export function pageTools() {
     return (1e6 * count) / values.length;
   }
 
-  return { press, click, slide, openSample, choose, download, downloaded, imageOf, pixels, isSame, misses };
+  return { until, press, click, slide, openSample, choose, download, downloaded, imageOf, pixels, isSame, misses };
 }
