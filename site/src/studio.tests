@@ -1,0 +1,41 @@
+import test_tabs { BrowserTab, open_blank_tab, open_tab }
+
+with test_tabs
+
+// One edit from each part of the page.
+type Edit = shape | pierce | comb | hang | print | sample | undo | redo
+
+fn make(tab: BrowserTab, chosen: Edit) {
+  match chosen {
+    :shape => click_both(tab, "Shape", "Broad")
+    :pierce => click_both(tab, "Pierce", "Edging")
+    :comb => click_both(tab, "Comb", "Maat")
+    :hang => click_both(tab, "Hang", "Hang it from a larger beam")
+    :print => click_both(tab, "Print", "Pendant")
+    :sample => click_both(tab, "Pattern book", "The feather of truth")
+    :undo => tab.press("ctrl+z")
+    :redo => tab.press("ctrl+shift+z")
+  }
+}
+
+fn click_both(tab: BrowserTab, first: Str, second: Str) {
+  tab.click(first)
+  tab.click(second)
+}
+
+fn printed(tab: BrowserTab) -> List<u8>? {
+  click_both(tab, "Print", "Download SVG")
+  tab.downloads().last()?.body
+}
+
+test "after any edits, what outlasts a crash is enough to make the same print" (edits: [Edit; 3]) {
+  set_time_limit(5m)
+  tab = open_tab("/")
+  tab.set_frame_rate(1)
+  for chosen in edits { make(tab, chosen) }
+
+  restarted = open_blank_tab(browser: "restarted")
+  for key in tab.stored_keys(:unsent) { restarted.store(:unsent, key, tab.stored(:unsent, key)) }
+  restarted.visit("/")
+  expect printed(tab) is some(file) and printed(restarted) == file
+}
