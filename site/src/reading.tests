@@ -40,5 +40,5 @@ pub fn is_balanced(tab: BrowserTab) -> Bool {
 }
 
 pub fn saved_design(tab: BrowserTab) -> Design {
-  json.try_decode<Design>(tab.stored(:local, "design") else "") else panic("no design is saved")
+  json.try_decode<Design>(tab.stored(:unsent, "design") else "") else panic("no design is saved")
 }

@@ -6,7 +6,12 @@ import ./design/design { Answer, Design }
 import ./design/heart { Heart }
 import ./design/plume { Plume }
 
-live saved = storage.slot("design", Design {}, on.outside_change: adopt_saved())
+// Only the area `:unsent` outlasts a crash. Until it has a design, one that an older version of the
+// page left in `:local` stands in.
+live left_behind = storage.slot("design", Design {})
+
+live saved =
+  storage.slot("design", @left_behind.value, area: :unsent, on.outside_change: adopt_saved())
 
 pub var design = @saved.value
 var history = History<Design>.new()

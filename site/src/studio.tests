@@ -34,8 +34,21 @@ test "after any edits, what outlasts a crash is enough to make the same print" (
   tab.set_frame_rate(1)
   for chosen in edits { make(tab, chosen) }
 
-  restarted = open_blank_tab(browser: "restarted")
+  restarted = open_tab("/", browser: "restarted")
   for key in tab.stored_keys(:unsent) { restarted.store(:unsent, key, tab.stored(:unsent, key)) }
-  restarted.visit("/")
+  restarted.reload()
   expect printed(tab) is some(file) and printed(restarted) == file
+}
+
+test "a design that an older version saved is still there, and a later edit replaces it" {
+  tab = open_blank_tab()
+  tab.store(:local, "design", `{"tiers":[{"heart":{"size":12}}]}`)
+  tab.visit("/")
+  expect tab.value("Size") == "12"
+  tab.click("Broad")
+  tab.reload()
+  expect tab.value("Size") == "12" and tab.attribute("Broad", "aria-pressed") == "true"
+  click_both(tab, "Pattern book", "A fresh heart")
+  tab.reload()
+  expect tab.value("Size") == "55"
 }

@@ -78,7 +78,7 @@ test "the design outlasts a reload, and two tabs share it without undoing each o
 
 test "the page still works when its storage is full, or holds a design with no beams" {
   tab = open_tab("/")
-  tab.store(:local, "design", `{"tiers":[]}`)
+  tab.store(each(:local, :unsent), "design", `{"tiers":[]}`)
   tab.reload()
   tab.set_frame_rate(5)
   tab.set_storage_full(true)
