@@ -70,3 +70,13 @@ test "each slider and kind of feather changes the plume, which stays balanced" {
     expect seen.add(path_of(tab, "plume")) and is_balanced(tab)
   }
 }
+
+test "pressing the form that a plume already has keeps its combing" {
+  tab = open_settled()
+  tab.click("Comb")
+  begin_stroke(tab)
+  tab.pointer_up()
+  combed = path_of(tab, "plume")
+  tab.click("Lotus")
+  expect tab.is_enabled("Shake it out") and path_of(tab, "plume") == combed
+}
