@@ -1,6 +1,6 @@
 // Reads figures and drawings back from the page.
 import json
-import test_tabs { BrowserTab, css, open_tab, wait }
+import test_tabs { BrowserTab, css, open_blank_tab, open_tab, wait }
 import ./design/design { Design }
 import ./helpers { area_of_path, number }
 
@@ -9,6 +9,15 @@ pub fn open_settled() -> BrowserTab {
   tab = open_tab("/")
   tab.set_frame_rate(5)
   settle()
+  tab
+}
+
+// A page that has just opened on this design.
+pub fn open_with(design: Design) -> BrowserTab {
+  tab = open_blank_tab()
+  tab.store(:local, "design", json.encode(design))
+  tab.visit("/")
+  tab.set_frame_rate(5)
   tab
 }
 
