@@ -16,7 +16,8 @@ pub view Slider(label: Str, setting: Percent, on.slide: Percent, least: Int = 0,
   </label>
 }
 
-// A row of buttons, of which one may be chosen. What `on.choose` previews becomes one step.
+// A row of buttons, of which one may be chosen. `on.choose` only hears of a new choice, and what it
+// previews becomes one step.
 pub view Choices<T: Equal + Copy + Owned>(
   label: Str,
   items: [T],
@@ -30,6 +31,7 @@ pub view Choices<T: Equal + Copy + Owned>(
       <button
         aria-pressed={chosen == item}
         on.click={
+          if chosen == item { return }
           on.choose(item)
           studio.finish()
         }
