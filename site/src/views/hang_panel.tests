@@ -1,4 +1,5 @@
 import test_tabs { BrowserTab, css, in_row, wait }
+import ../design/outline { Cut }
 import ../reading { area_of, figures, is_balanced, open_settled, saved_design, settle }
 
 with test_tabs
@@ -98,4 +99,14 @@ test "each beam has its own closeness" {
   tab = open_with_beams(1)
   tab.type(in_row("Beam 2", "Closeness"), "90")
   expect saved_design(tab).tiers.map(tier => tier.closeness) == [30, 90]
+}
+
+test "a click on the scales leaves the same heart on the bench" {
+  tab = open_with_beams(1)
+  tab.click(in_row("Beam 2", "Heart"))
+  tab.click("Shape")
+  tab.click(css("#stage"))
+  tab.click("Slender")
+  expect saved_design(tab).tiers.map(it => it.heart.outline == Cut.slender.outline())
+    == [false, true]
 }
