@@ -1,6 +1,8 @@
 import test_tabs { BrowserTab, css, in_row, wait }
+import ../design/design { Design }
+import ../design/heart { Heart }
 import ../design/outline { Cut }
-import ../reading { area_of, figures, is_balanced, open_settled, saved_design, settle }
+import ../reading { area_of, figures, is_balanced, open_settled, open_with, saved_design, settle }
 
 with test_tabs
 
@@ -109,4 +111,25 @@ test "a click on the scales leaves the same heart on the bench" {
   tab.click("Slender")
   expect saved_design(tab).tiers.map(it => it.heart.outline == Cut.slender.outline())
     == [false, true]
+}
+
+data Pick { is_heart: Bool, is_first: Bool }
+
+test "the tools edit the heart and the plume that were last picked" (picks: [Pick; 3]) {
+  set_time_limit(5m)
+  small = Tier { heart: Heart { size: 0 } }
+  tab = open_with(Design { tiers: [small, Tier { answer: :heart }, Tier {}] })
+  var heart_beam = 0, plume_beam = 0
+  for pick in picks {
+    beam = if pick.is_first { 0 } else if pick.is_heart { 1 } else { 2 }
+    if pick.is_heart { heart_beam = beam } else { plume_beam = beam }
+    tab.click(if pick.is_heart { "Shape" } else { "Comb" })
+    tab.click("Beam {beam + 1}")
+  }
+
+  for label in ["Pierce", "Star", "Comb", "Falcon"] { tab.click(label) }
+  for i, tier in saved_design(tab).tiers {
+    expect (tier.heart.motif == :star) == (i == heart_beam)
+    expect (tier.plume.vane == :pointed) == (i == plume_beam)
+  }
 }
