@@ -32,7 +32,7 @@ pub fn begin(event: PointerEvent) {
   at = on_stage(event)
   plumes = scene.mobile.pans.filter(it => studio.design.beams_with(:plume).has(it.beam))
   pan = plumes.min_by(it => distance_to_plume(it, at)) else panic("the first beam has a plume")
-  studio.select(pan.beam)
+  studio.select(:plume, pan.beam)
   ink = scene.weighing.ornament.answers[pan.beam].ink
   @stroke = Stroke { pan, at, scale: scale_for(strokes_of(studio.plume, ink), ink) }
 }

@@ -25,21 +25,23 @@ pub var dragger: Int? = none
 pub live can_undo = @history.can_undo()
 pub live can_redo = @history.can_redo()
 
-var selected = 0
+// The beam that was last picked, for each kind of answer.
+var selected = Map<Answer, Int>()
 
 // The heart and the plume that the tools work on.
 pub live heart = @design.tiers[selected_beam(:heart)].heart
 pub live plume = @design.tiers[selected_beam(:plume)].plume
 
 pub fn selected_beam(kind: Answer) -> Int {
-  if @design.beams_with(kind).has(@selected) { @selected } else { 0 }
+  beam = @selected.get(kind) else 0
+  if @design.beams_with(kind).has(beam) { beam } else { 0 }
 }
 
-pub fn select(beam: Int) { @selected = beam }
+pub fn select(kind: Answer, beam: Int) { @selected[kind] = beam }
 
 pub fn add_beam() {
   change(it => it.add_beam())
-  @selected = @design.tiers.size - 1
+  select(:plume, @design.tiers.size - 1)
 }
 
 pub fn preview(make_change: fn(edit Design)) {

@@ -31,7 +31,7 @@ view BeamCard(index: Int, tier: Tier) {
         items={Answer.all}
         chosen={tier.answer}
         on.choose={
-          studio.select(index)
+          studio.select(value, index)
           studio.preview(it => it.tiers[index].answer = value)
         }
       >
@@ -55,7 +55,7 @@ pub view BeamPicker(kind: Answer) {
       label="Which {kind.name}"
       items={@beams}
       chosen={studio.selected_beam(kind)}
-      on.choose={studio.select(value)}
+      on.choose={studio.select(kind, value)}
     >
       view face(index) { "Beam {index + 1}" }
     </Choices>
