@@ -4,12 +4,12 @@ export function pageTools() {
   const pause = () => new Promise((resolve) => setTimeout(resolve, 20));
   const frame = () => new Promise(requestAnimationFrame);
 
-  async function until(find) {
+  async function until(find, what = find) {
     for (let tries = 0; tries < 3000; tries++, await pause()) {
       const value = await find();
       if (value) return value;
     }
-    throw new Error(`Gave up waiting for ${find}`);
+    throw new Error(`Gave up waiting for ${what}`);
   }
 
   function controls(label) {
@@ -62,7 +62,7 @@ export function pageTools() {
     const found = await until(async () => {
       const reply = await fetch(`/downloads/${name}`);
       return reply.ok && reply;
-    });
+    }, name);
     return found.blob();
   }
 
