@@ -145,7 +145,10 @@ view Export() {
     <button class="primary" on.click={download_svg()}>
       <Icon name={icons.download}/>"Download SVG"
     </button>
-    <button aria-busy={download_png.running} on.click={download_png()}>
+    <button
+      aria-busy={download_png.running}
+      on.click={download_png("{@file_name}.png", @source, @sheet.height)}
+    >
       <Icon name={icons.download}/>"Download PNG"
     </button>
   </div>
@@ -155,12 +158,12 @@ fn download_svg() {
   Files.download(Files.from_bytes("{@file_name}.svg", "image/svg+xml", @source))
 }
 
-// It has ten pixels to the millimeter.
-action download_png() {
-  skip if running
+// It has ten pixels to the millimeter. By the time that its turn comes, another sheet may be
+// showing.
+action download_png(name: Text, svg: Text, height: Int) {
+  queue if running
 
-  name = "{@file_name}.png"
-  png = await svg_image.png_of(@source, sheet_width, @sheet.height) catch _ {
+  png = await svg_image.png_of(svg, sheet_width, height) catch _ {
     toasts.show("This browser couldn’t make the PNG. The SVG has the same picture.", kind: :error)
     return
   }
