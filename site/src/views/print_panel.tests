@@ -82,3 +82,14 @@ test "the controls for repeats change the print" {
   expect saved_design(tab).print
     == Print { layout: :collar, pairs: 1, overlap: 90, alternates: false }
 }
+
+test "the pink stencil of a weighing has nothing but black and white" {
+  tab = open_settled()
+  for label in ["Print", "Weighing", "Pink sheet", "Plain black, to make a stencil"] {
+    tab.click(label)
+  }
+
+  stencil = download(tab).text()
+  colors = Set.of(stencil.split_text("rgb(")[1..].map(rest => Text(rest.cut(')').0)))
+  expect colors.keys().sorted() == ["0,0,0", "255,255,255"]
+}
