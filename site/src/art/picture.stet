@@ -29,6 +29,11 @@ pub fn Paint.tone(self, ink: Ink) -> Int? {
   if ink == :pink { @of_pink } else { @of_blue }
 }
 
+// A stencil is open or closed, so every paint lays all of an ink or none of it.
+claim every paint: Paint {
+  every ink: Ink { (paint.tone(ink) else 0) is 0 | 100 }
+}
+
 // The inks are multiplied onto the paper, so white is no ink at all.
 pub fn Color.thinned(self, tone: Int) -> Color {
   Color { red: thin(@red, tone), green: thin(@green, tone), blue: thin(@blue, tone) }
