@@ -30,7 +30,7 @@ It's written in Stet, whose pages are experimental. It has only been tried in Ch
 - **Each side is weighed by itself.** Within a plume, feathers pass behind each other and never
   overlap. If you push two plumes or two hearts across each other, both still count in full.
 - **Hearts and plumes are printed last,** over any fitting that they cross. Only the grain breaks them.
-- **A stencil keeps a tint as gray.** Anubis's halo is the only one.
+- **There are no tints,** so a stencil is all black or white. Anubis's halo is made of fine rings.
 - **The stand holds four beams,** one above another, which is sixteen hearts' worth of ink.
 - **A print always shows the settled ornament,** even if the heart is lifted or the plume is growing.
 - **Choosing a form starts that plume afresh,** without its combing. Undo brings that back.
@@ -65,7 +65,7 @@ that it keeps the time passing until they're at rest.
 
 **No fitting wipes out ink that was weighed.**
 Proved: when a picture is split into its two layers, every heart and plume goes in the second, where
-nothing clears or thins an ink.
+nothing clears an ink.
 Only tested: that the scales draw that layer last, and, pixel by pixel for one crowded ornament, that
 every layout prints it whole.
 

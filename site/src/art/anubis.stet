@@ -34,7 +34,10 @@ fn figure(grip: Point, nod: F64) -> List<Piece> {
     + wig
 }
 
-const halo: List<Piece> = [fill(:blush, disc(Point(8, -226), 48))]
+// Fine rings of solid ink make a pale disc.
+const halo: List<Piece> = [
+  line(:pink, 0.4, List.filled_by(30, i => disc(Point(8, -226), 1.6 * F64(i + 1))).join("")),
+]
 
 const legs: List<Piece> = [
   line(:violet, 1.8, "M-14,-134C-27,-122 -30,-96 -33,-56"),

@@ -6,6 +6,7 @@ import ../rules/load { Drawing }
 pub data Color { red: Int, green: Int, blue: Int }
 
 pub const black = Color { red: 0, green: 0, blue: 0 }
+const white = Color { red: 255, green: 255, blue: 255 }
 
 // `slip` is the way that an ink drifts out of register.
 pub table Ink | color: Color                             | slip: Point {
@@ -13,33 +14,27 @@ pub table Ink | color: Color                             | slip: Point {
   blue        | Color { red: 56, green: 102, blue: 228 } | Point(0, 0)
 }
 
-// How much of each ink a piece lays down, in percent. With none it leaves that ink as it was, and
-// with 0 it clears it.
-pub table Paint | of_pink: Int? | of_blue: Int? {
-  pink          | 100           | none
-  blue          | none          | 100
-  violet        | 100           | 100
-  blush         | 24            | none
-  paper         | 0             | 0
-  pink_alone    | 100           | 0
-  blue_alone    | 0             | 100
+// There are no tints, since a stencil is either open or closed.
+pub type Tone = solid | bare
+
+// What a piece does to each ink. With none, it leaves that ink as it was.
+pub table Paint | of_pink: Tone? | of_blue: Tone? {
+  pink          | :solid         | none
+  blue          | none           | :solid
+  violet        | :solid         | :solid
+  paper         | :bare          | :bare
+  pink_alone    | :solid         | :bare
+  blue_alone    | :bare          | :solid
 }
 
-pub fn Paint.tone(self, ink: Ink) -> Int? {
+pub fn Paint.tone(self, ink: Ink) -> Tone? {
   if ink == :pink { @of_pink } else { @of_blue }
 }
 
-// A stencil is open or closed, so every paint lays all of an ink or none of it.
-claim every paint: Paint {
-  every ink: Ink { (paint.tone(ink) else 0) is 0 | 100 }
-}
-
 // The inks are multiplied onto the paper, so white is no ink at all.
-pub fn Color.thinned(self, tone: Int) -> Color {
-  Color { red: thin(@red, tone), green: thin(@green, tone), blue: thin(@blue, tone) }
+pub fn Color.toned(self, tone: Tone) -> Color {
+  if tone == :solid { self } else { white }
 }
-
-fn thin(channel: Int, tone: Int) -> Int { 255 - (255 - channel) * tone / 100 }
 
 // Only hearts and plumes are weighed.
 pub type Part = heart | plume | beam | hand | trim
@@ -69,9 +64,9 @@ pub type Layers { pub readonly fittings: List<Piece>, pub readonly loads: List<P
   claim every piece in @fittings {
     piece.ink == 0 and piece.part != :heart and piece.part != :plume
   }
-  // From the first load on, no ink is cleared or thinned.
+  // From the first load on, no ink is cleared.
   claim every piece in @loads {
-    every ink: Ink { (piece.paint.tone(ink) else 100) == 100 }
+    every ink: Ink { piece.paint.tone(ink) != :bare }
   }
 
 pub fn Layers.of(pieces: [Piece]) -> Layers {

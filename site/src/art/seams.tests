@@ -4,7 +4,7 @@ import ../design/extremes { extreme_design }
 import ../design/print { Layout, Print }
 import ../geometry { Place, Point, nearest, ratio }
 import ./ornament { Ornament }
-import ./picture { Ink, Piece }
+import ./picture { Ink, Piece, Tone }
 import ./sheet { Sheet, reach_in_steps, sheet_width }
 import ./svg_file { slip_of }
 import ./tracing { bounds_of, half_width, silhouette, traced }
@@ -12,8 +12,8 @@ import ./tracing { bounds_of, half_width, silhouette, traced }
 // The line of the points that are `at` so far in the direction `outward`, from `from` to `to`.
 data Seam { outward: Point, at: F64, from: F64, to: F64 }
 
-data Stroke { points: List<Point>, tone: Int, half_width: F64 }
-data Crossing { along: F64, tone: Int, half_width: F64 }
+data Stroke { points: List<Point>, tone: Tone, half_width: F64 }
+data Crossing { along: F64, tone: Tone, half_width: F64 }
 
 // Where an ink's lines and outlines cross each of the seams, in the order that they're printed.
 fn crossings(pieces: [Piece], places: [Place], ink: Ink, seams: [Seam]) -> List<List<Crossing>> {

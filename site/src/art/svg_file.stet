@@ -74,7 +74,7 @@ fn stamped(id: Int, drawing: List<Html>, places: [Place]) -> Html {
 }
 
 fn paths(pieces: [Piece], ink: Ink, color: picture.Color) -> List<Html> {
-  pieces.filter_map(piece => path(piece, color.thinned(try piece.paint.tone(ink))))
+  pieces.filter_map(piece => path(piece, color.toned(try piece.paint.tone(ink))))
 }
 
 fn path(piece: Piece, color: picture.Color) -> Html {

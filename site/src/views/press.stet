@@ -15,7 +15,7 @@ pub view Plate(ink: Ink, layers: Layers, frame: Bounds) {
     aria-hidden="true"
   >
     for i, piece in layers.fittings + layers.loads key i {
-      color = ink.color.thinned(piece.paint.tone(ink) else continue)
+      color = ink.color.toned(piece.paint.tone(ink) else continue)
       <path
         d={piece.path}
         transform={transform(piece.place)}
