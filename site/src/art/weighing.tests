@@ -1,4 +1,7 @@
+import ../coverage { covers_exactly }
 import ../design/design { Design }
+import ../design/heart { Heart }
+import ../design/plume { Form }
 import ../geometry { nearest }
 import ../helpers { area_of_path }
 import ./picture { Piece }
@@ -76,4 +79,20 @@ test "a twin of a twin of a twin hangs eight hearts and eight plumes, all of one
     inks = weighing.mobile().pieces.filter(piece => piece.part == part).map(measured)
     expect inks == List.filled(8, weighing.ornament.heart.ink)
   }
+}
+
+fn expect_ink_shown_until_at_rest(edit weighing: Weighing, frame_ms: Size) {
+  while not weighing.is_at_rest() {
+    weighing.pass_time(frame_ms)
+    for i, beam in weighing.scales.beams {
+      expect covers_exactly(weighing.answer_drawing(i).path, beam.answer)
+    }
+  }
+}
+
+test "the drop of a small, growing feather keeps clear of its quill" {
+  heart = Heart { size: 0, pattern: :net }
+  var weighing = Weighing.of([Tier { heart, plume: Form.maat.plume(:eyed) }])
+  weighing.set_lifted(false)
+  expect_ink_shown_until_at_rest(edit weighing, 16)
 }
