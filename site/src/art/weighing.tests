@@ -1,5 +1,6 @@
 import ../coverage { covers_exactly }
 import ../design/design { Design }
+import ../design/extremes { extreme_design }
 import ../design/heart { Heart }
 import ../design/plume { Form }
 import ../geometry { nearest }
@@ -95,4 +96,26 @@ test "the drop of a small, growing feather keeps clear of its quill" {
   var weighing = Weighing.of([Tier { heart, plume: Form.maat.plume(:eyed) }])
   weighing.set_lifted(false)
   expect_ink_shown_until_at_rest(edit weighing, 16)
+}
+
+test "every answer covers just its weight, all the while that it grows or draws in" (
+  first: u64,
+  second: u64,
+) {
+  set_time_limit(10m)
+
+  // The two lowest beams have the least ink, and so the least room for a drop.
+  designs = [first, second].map(seed => {
+    var tiers = extreme_design(seed).tiers
+    tiers.truncate(2)
+    tiers
+  })
+
+  var weighing = Weighing.of(designs[0])
+  weighing.set_lifted(false)
+  expect_ink_shown_until_at_rest(edit weighing, 470)
+  weighing.redesign(designs[1])
+  expect_ink_shown_until_at_rest(edit weighing, 310)
+  weighing.set_lifted(true)
+  expect_ink_shown_until_at_rest(edit weighing, 110)
 }
