@@ -1,4 +1,5 @@
 // The scales at one moment, on their way to a settled ornament.
+import ../design/barbs { partly_grown }
 import ../design/design { Tier }
 import ../geometry { Bounds, ratio }
 import ../rules/balance { Scales }
@@ -224,5 +225,5 @@ fn Weighing.answer_drawing(self, i: Int) -> Drawing {
   }
 
   marks = @ornament.answers[i].marks
-  Load.answering(ink, marks[..marks.size - 1]).drawing()
+  Load.answering(ink, partly_grown(marks[..marks.size - 1], ink)).drawing()
 }

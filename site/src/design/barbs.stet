@@ -2,7 +2,7 @@
 // feather passes behind another, and no ink is hidden under more ink and weighed twice.
 import math { pi }
 import ../geometry { Point, mix, ratio, toward }
-import ../rules/ink { ink_per_square_mm }
+import ../rules/ink { Mark, ink_per_square_mm, measure_out }
 import ../rules/load { Shape }
 import ./crowd { Crowd }
 import ./plume { Plume, Quill, Vane }
@@ -165,4 +165,28 @@ fn edges_of(line: [Point], width_at: fn(Int) -> F64) -> List<(Point, Point)> {
 
 fn between_edges(edges: [(Point, Point)]) -> Shape {
   Shape { outline: edges.map(edge => edge.0) + edges.reversed().map(edge => edge.1) }
+}
+
+// The marks that a plume has grown by the time that it holds this much ink. The last may be only
+// begun, since a drop that held a whole barb's ink could swell over the quills.
+pub fn partly_grown(marks: [Mark], ink: Size) -> List<Mark> {
+  var grown = measure_out(marks, ink)
+  drop = grown.pop() else panic("a drop comes last")
+  if marks.get(grown.size) is some(next) and beginning_of(next, drop.ink()) is some(begun) {
+    grown.push(begun)
+  }
+
+  grown
+}
+
+// As much of a stroke as this ink can make. Its outline runs out along one edge and back along the
+// other, so its root is at both ends of the list.
+fn beginning_of(stroke: Mark, ink: Int) -> Mark? {
+  corners = stroke.outline
+  for kept in reverse 2..corners.size / 2 {
+    begun = Mark { outline: corners[..kept] + corners[corners.size - kept..] }
+    if begun.ink() <= ink { return begun }
+  }
+
+  none
 }
