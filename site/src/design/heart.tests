@@ -95,3 +95,9 @@ test "a punch that misses the heart does nothing" {
   heart.punch(Point(1.1, 1.1), :star, 30, is_mirrored: true)
   expect heart == Heart {}
 }
+
+test "a large mirrored punch cuts both lobes" {
+  var heart = Heart {}
+  heart.punch(Point(0.4, -0.6), :bead, 100, is_mirrored: true)
+  expect heart.punches.map(punch => punch.across) == [65, 35]
+}
