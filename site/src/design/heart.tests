@@ -3,7 +3,7 @@ import ../geometry { depth_in, origin }
 import ../helpers { crosses_itself, signed_area }
 import ../rules/ink { ink_per_square_mm }
 import ../rules/load { sized_for }
-import ./outline { Setting }
+import ./outline { Handle, Setting }
 
 test "a motif runs clockwise inside its circle" {
   for motif in Motif.all {
@@ -100,4 +100,29 @@ test "a large mirrored punch cuts both lobes" {
   var heart = Heart {}
   heart.punch(Point(0.4, -0.6), :bead, 100, is_mirrored: true)
   expect heart.punches.map(punch => punch.across) == [65, 35]
+}
+
+test "wherever a punch cuts without the mirror, it cuts with it, and on both sides alike" (
+  outline: Outline,
+  size: Percent,
+  down: Percent,
+) {
+  var upright = Heart { outline }
+  upright.outline.settings[Int(Handle.tip)].across = 50
+  for across in 0..=100 {
+    at = Point(between(-0.6, 0.6, across), between(-1, 1, down))
+    var single = copy upright, mirrored = copy upright
+    single.punch(at, :bead, size, is_mirrored: false)
+    if single.punches.is_empty() { continue }
+    mirrored.punch(at, :bead, size, is_mirrored: true)
+    holes = mirrored.holes()
+
+    // Punches lie on a grid, so a small hole may be one step of it from the nearest place.
+    step = 2 * bench_reach / 100
+    expect holes.any(hole => hole.center.distance(at) < hole.radius + 1.5 * step)
+    for hole in holes {
+      twin = holes.first_where(other => other.center.distance(hole.center.mirrored()) < 1e-6)
+      expect twin is some(other) and other.radius.is_near(hole.radius, 1e-6)
+    }
+  }
 }
