@@ -8,6 +8,12 @@ import ./piercing { Hole, Motif, Pattern }
 // Punches are placed in a square that reaches this far from the heart's middle.
 pub const bench_reach = 1.3
 
+const least_radius = 0.05
+const most_radius = 0.4
+
+// The ink that's left between a hole and its reflection.
+const mirror_gap = 0.025
+
 // A hole that was made by hand.
 pub data Punch { motif: Motif, across: Percent, down: Percent, size: Percent }
 Punch is Json
@@ -19,7 +25,15 @@ pub fn Punch.at(point: Point, motif: Motif, size: Percent) -> Punch {
 
 pub fn Punch.hole(self) -> Hole {
   center = Point(between(-1, 1, @across), between(-1, 1, @down)) * bench_reach
-  Hole { motif: @motif, center, radius: between(0.05, 0.4, @size) }
+  Hole { motif: @motif, center, radius: between(least_radius, most_radius, @size) }
+}
+
+// The punch, made smaller if it would run into its own reflection. Even the smallest has to be
+// three steps from the middle for that.
+fn Punch.clear_of_middle(self) -> Punch {
+  moved = Punch { ..self, across: if @across < 50 { min(@across, 47) } else { max(@across, 53) } }
+  room = moved.hole().center.x.abs() - mirror_gap / 2
+  Punch { ..moved, size: min(@size, percent_of(least_radius, most_radius, room)) }
 }
 
 pub data Heart {
@@ -77,20 +91,25 @@ pub fn Heart.punch(edit self, at: Point, motif: Motif, size: Percent, is_mirrore
   }
 
   punch = Punch.at(at, motif, size)
+  middle = Punch { ..punch, across: 50 }
   if not is_mirrored {
     @add(punch)
-  } else if at.x.abs() < punch.hole().radius + 0.025 {
-    // It would run into its own reflection, so the two become one hole in the middle.
-    @add(Punch { ..punch, across: 50 })
+  } else if @cut_by(middle) is some(hole) and at.x.abs() < hole.radius + mirror_gap {
+    // One hole in the middle does for both the punch and its reflection.
+    @add(middle)
   } else {
-    @add(punch)
-    @add(Punch { ..punch, across: 100 - punch.across })
+    apart = punch.clear_of_middle()
+    @add(apart)
+    @add(Punch { ..apart, across: 100 - apart.across })
   }
 }
 
+fn Heart.cut_by(self, punch: Punch) -> Hole? {
+  punch.hole().fitted(@outline.points(), @punched().filter_map(cut => cut))
+}
+
 fn Heart.add(edit self, punch: Punch) {
-  others = @punched().filter_map(cut => cut)
-  if punch.hole().fitted(@outline.points(), others) is not none { @punches.push(punch) }
+  if @cut_by(punch) is not none { @punches.push(punch) }
 }
 
 fn Heart.mend(edit self, at: Point) -> Bool {
