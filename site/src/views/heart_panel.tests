@@ -86,3 +86,15 @@ test "the page still works when its storage is full, or holds a design with no b
   settle()
   expect tab.attribute("Swept", "aria-pressed") == "true" and is_balanced(tab)
 }
+
+test "Escape lets go of a slider, even if the hand moves again" {
+  tab = open_settled()
+  tab.point_at("Size", 130, 8)
+  tab.pointer_down()
+  tab.point_at("Size", 200, 8)
+  expect tab.value("Size") != "55"
+  tab.press("escape")
+  tab.point_at("Size", 204, 8)
+  tab.pointer_up()
+  expect tab.value("Size") == "55" and tab.is_disabled("Undo")
+}
