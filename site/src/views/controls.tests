@@ -1,5 +1,7 @@
 import test_tabs { css }
-import ../design/design { Design }
+import ../design/design { Design, Tier }
+import ../design/heart { Heart }
+import ../design/print { Print }
 import ../reading { open_with }
 import ./tools { Step }
 
@@ -14,5 +16,33 @@ test "pressing any choice that's already made changes nothing" (design: Design, 
     if tab.count(lit) == 0 { continue }
     tab.click(lit)
     expect tab.is_disabled("Undo")
+  }
+}
+
+test "once a slider's drag is called off, the rest of it does nothing" {
+  set_time_limit(5m)
+  heart = Heart { size: 20, pattern: :edging }
+  tab = open_with(Design { tiers: [Tier { heart }], print: Print { layout: :border } })
+  tab.resize(1400, 1100)
+  tab.click(Step.all[each(0..Step.all.size)].label)
+  key = each("escape", "ctrl+z")
+
+  // The punch's size is no part of the design, so there's nothing of it to take back.
+  for label in tab.texts(css(".slider")).filter(it => it != "Punch size") {
+    (before, width) = (tab.value(label), tab.bounding_box(label).width)
+    tab.point_at(label, 0.7 * width, 8)
+    tab.pointer_down()
+    tab.point_at(label, 0.8 * width, 8)
+    expect tab.value(label) != before
+    tab.press(key)
+    tab.point_at(label, 0.95 * width, 8)
+    tab.point_at(label, 0.9 * width, -60)
+    tab.pointer_up()
+    expect tab.value(label) == before and tab.is_disabled("Undo")
+
+    // It works again afterward.
+    tab.press_in(label, "right")
+    expect tab.value(label) != before
+    tab.click("Undo")
   }
 }
