@@ -3,6 +3,16 @@ import ../studio
 
 // `on.slide` should preview its change, which becomes one step when the slider is let go.
 pub view Slider(label: Str, setting: Percent, on.slide: Percent, least: Int = 0, most: Int = 100) {
+  var is_held = false
+
+  // The browser goes on dragging after Escape, Undo or another tab has ended the edit.
+  live is_called_off = @is_held and studio.dragger is none
+
+  fn let_go(event: PointerEvent) {
+    @is_held = false
+    studio.end_drag(event)
+  }
+
   <label class="slider">
     <span>{label}</span>
     <input
@@ -10,8 +20,14 @@ pub view Slider(label: Str, setting: Percent, on.slide: Percent, least: Int = 0,
       min={least}
       max={most}
       value={setting}
-      on.input={on.slide(value)}
-      on.change={studio.finish()}
+      on.pointerdown={@is_held = studio.begin_drag(event)}
+      on.pointerup={let_go(event)}
+      on.pointercancel={let_go(event)}
+      on.input={if not @is_called_off { on.slide(value) }}
+      on.change={
+        @is_held = false
+        studio.finish()
+      }
     />
   </label>
 }
