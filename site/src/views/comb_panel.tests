@@ -80,3 +80,12 @@ test "pressing the form that a plume already has keeps its combing" {
   tab.click("Lotus")
   expect tab.is_enabled("Shake it out") and path_of(tab, "plume") == combed
 }
+
+test "the keyboard can comb" {
+  tab = open_settled()
+  tab.click("Comb")
+  for _ in 0..2 { tab.press("shift+tab") }
+  expect tab.is_focused(css("#stage"))
+  for key in ["right", "right", "shift+right"] { tab.press(key) }
+  expect tab.is_enabled("Shake it out") and is_balanced(tab)
+}
