@@ -49,6 +49,8 @@ h1 .heart { color: #e82492; }
 #stage, .plate { position: relative; grid-area: 1 / 1; width: 100%; height: 100%; user-select: none; }
 .plate { mix-blend-mode: multiply; stroke-linecap: round; stroke-linejoin: round; }
 #stage.combing { cursor: grab; touch-action: none; }
+#stage:focus-visible { outline-offset: -6px; }
+#stage:focus:not(:focus-visible) { outline: none; }
 .comb { fill: none; stroke: var(--violet); stroke-width: 6px; stroke-dasharray: 1.5 5; vector-effect: non-scaling-stroke; opacity: 0.6; }
 
 .lifter { position: absolute; top: 1rem; right: 1rem; }
@@ -76,6 +78,7 @@ h1 .heart { color: #e82492; }
 .tools [role="tabpanel"] { display: flex; flex-direction: column; gap: 0.7rem; margin: 0 -0.25rem; padding: 0.8rem 0.25rem 0.25rem; overflow-y: auto; }
 .tools [role="tabpanel"] > * { flex: none; margin-block: 0; }
 .tools p { margin: 0; font: italic 1.05rem/1.3 var(--font-heading); }
+.tools p.keys { font-size: 0.9rem; }
 
 #bench { flex: none; align-self: center; width: min(100%, 38dvh); aspect-ratio: 1; background: var(--paper); border-radius: 50%; overflow: visible; touch-action: none; user-select: none; }
 #bench.punching { width: min(100%, 31dvh); cursor: crosshair; }
@@ -121,6 +124,10 @@ h1 .heart { color: #e82492; }
 .swatch.both::after { margin-left: -0.65rem; }
 
 .downloads button { flex: 1; }
+
+@media (pointer: coarse) {
+  .keys { display: none; }
+}
 
 /* On a phone, the scales stay in view while the tools scroll beneath them. */
 

@@ -1,4 +1,4 @@
-// Combs the plume as the pointer is dragged over the stage.
+// Combs the plume, as the pointer is dragged over the stage or the arrow keys are pressed there.
 import ./art/mobile { Pan }
 import ./design/barbs { strokes_of }
 import ./design/comb { Comb }
@@ -18,6 +18,11 @@ var stroke: Stroke? = none
 // The middle and the radius of the comb, while it's in use.
 pub live ring = @stroke.map(it => (it.at, it.scale * comb.reach))
 
+// Where the keys have the comb, in the plume's units. It can go a little past the longest quill.
+var aim = Point(0, -0.7)
+const key_step = 0.06
+const furthest_aim = 1.5
+
 // A drag can also be ended by Escape, Undo or another tab.
 task put_down_comb {
   restart on studio.dragger
@@ -33,8 +38,7 @@ pub fn begin(event: PointerEvent) {
   plumes = scene.mobile.pans.filter(it => studio.design.beams_with(:plume).has(it.beam))
   pan = plumes.min_by(it => distance_to_plume(it, at)) else panic("the first beam has a plume")
   studio.select(:plume, pan.beam)
-  ink = scene.weighing.ornament.answers[pan.beam].ink
-  @stroke = Stroke { pan, at, scale: scale_for(strokes_of(studio.plume, ink), ink) }
+  @stroke = Stroke { pan, at, scale: scale_of(pan) }
 }
 
 pub fn drag(event: PointerEvent, is_mirrored: Bool) {
@@ -44,6 +48,30 @@ pub fn drag(event: PointerEvent, is_mirrored: Bool) {
   (from, to) = (from_root(last.pan, last.at) / last.scale, from_root(last.pan, at) / last.scale)
   studio.preview_plume(it => in_hand.stroke(edit it, from, to, is_mirrored))
   @stroke = Stroke { ..last, at }
+}
+
+// Moves the comb one step over the chosen plume, and combs that far if it `is_pressed`.
+pub fn nudge(direction: Point, is_pressed: Bool, is_mirrored: Bool) {
+  (from, to, in_hand) = (@aim, @aim + direction * key_step, @tool)
+  if to.length() > furthest_aim { return }
+  @aim = to
+  if is_pressed and not scene.weighing.is_lifted {
+    studio.preview_plume(it => in_hand.stroke(edit it, from, to, is_mirrored))
+    studio.finish()
+  }
+}
+
+// Like `ring`, for the comb that the keys move. A plume's first pan is never a twin's.
+pub fn aimed_ring() -> (Point, F64)? {
+  pan = try scene.mobile.pans.first_where(it => it.beam == studio.selected_beam(:plume))
+  scale = scale_of(pan)
+  (pan.place.at + @aim * scale, scale * comb.reach)
+}
+
+fn scale_of(pan: Pan) -> F64 {
+  ornament = scene.weighing.ornament
+  ink = ornament.answers[pan.beam].ink
+  scale_for(strokes_of(ornament.tiers[pan.beam].plume, ink), ink)
 }
 
 fn from_root(pan: Pan, point: Point) -> Point {

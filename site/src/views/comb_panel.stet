@@ -22,6 +22,9 @@ table sign_of(tool: Comb) -> Str {
 
 pub view CombPanel() {
   <p>{advice(combing.tool)}</p>
+  <p class="keys">
+    "Or go back to the scales with Shift+Tab. Arrow keys aim, and with Shift they comb."
+  </p>
   <BeamPicker kind={:plume}/>
   <Choices label="Comb" items={Comb.all} chosen={combing.tool} on.choose={combing.choose(value)}>
     view face(tool) {

@@ -86,6 +86,12 @@ test "the keyboard can comb" {
   tab.click("Comb")
   for _ in 0..2 { tab.press("shift+tab") }
   expect tab.is_focused(css("#stage"))
-  for key in ["right", "right", "shift+right"] { tab.press(key) }
+  start = tab.bounding_box(css(".comb"))
+  expect start.overlaps(tab.bounding_box(css("[data-part=plume]")))
+  for _ in 0..2 { tab.press("right") }
+  expect tab.bounding_box(css(".comb")).x > start.x and tab.is_disabled("Shake it out")
+  tab.press("shift+right")
   expect tab.is_enabled("Shake it out") and is_balanced(tab)
+  tab.press("tab")
+  expect tab.count(css(".comb")) == 0
 }
