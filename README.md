@@ -11,7 +11,10 @@ that covers exactly as much paper.
    print or either ink's sheet as SVG or PNG. A sheet can also be plain black, to make a stencil.
 
 The pattern book has designs to start from. Ctrl+Z undoes an edit, Escape cancels a drag, and the
-design is kept in the browser.
+design is kept in the browser, even through a crash.
+
+The arrow keys move a bead or the punch, in finer steps with Shift. On the scales they move the comb,
+and with Shift they comb.
 
 It's written in Stet, whose pages are experimental. It has only been tried in Chromium.
 

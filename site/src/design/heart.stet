@@ -8,6 +8,9 @@ import ./piercing { Hole, Motif, Pattern }
 // Punches are placed in a square that reaches this far from the heart's middle.
 pub const bench_reach = 1.3
 
+// From one place for a punch to the next.
+pub const punch_step = 2 * bench_reach / 100
+
 const least_radius = 0.05
 const most_radius = 0.4
 

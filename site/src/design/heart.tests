@@ -118,8 +118,7 @@ test "wherever a punch cuts without the mirror, it cuts with it, and on both sid
     holes = mirrored.holes()
 
     // Punches lie on a grid, so a small hole may be one step of it from the nearest place.
-    step = 2 * bench_reach / 100
-    expect holes.any(hole => hole.center.distance(at) < hole.radius + 1.5 * step)
+    expect holes.any(hole => hole.center.distance(at) < hole.radius + 1.5 * punch_step)
     for hole in holes {
       twin = holes.first_where(other => other.center.distance(hole.center.mirrored()) < 1e-6)
       expect twin is some(other) and other.radius.is_near(hole.radius, 1e-6)

@@ -1,6 +1,6 @@
 // A heart's outline, which is shaped by five handles. It's about two units across.
 import json { Json }
-import ../geometry { Point, curve, mix }
+import ../geometry { Point, curve, mix, nearest }
 import ./percent { Percent, between, percent_of }
 
 // Each handle stays in its own box, which keeps the outline from crossing itself.
@@ -60,6 +60,16 @@ pub fn Outline.move(edit self, handle: Handle, goal: Point) {
     across: percent_of(handle.left, handle.right, x),
     down: percent_of(handle.top, handle.bottom, y),
   }
+}
+
+// Moves a handle to the very next place in its box.
+pub fn Outline.step(edit self, handle: Handle, direction: Point) {
+  edit setting = @settings[Int(handle)]
+  if handle.left < handle.right {
+    setting.across = (setting.across + nearest(direction.x)).clamp(0, 100)
+  }
+
+  setting.down = (setting.down + nearest(direction.y)).clamp(0, 100)
 }
 
 pub fn Outline.points(self) -> List<Point> {

@@ -86,7 +86,12 @@ view Shaper() {
 fn nudge_handle(handle: Handle, event: KeyEvent) {
   step = arrow_of(event) else return
   event.prevent_default()
-  studio.preview_heart(it => it.outline.move(handle, it.outline.position(handle) + step * nudge))
+  if event.shift {
+    studio.preview_heart(it => it.outline.step(handle, step))
+  } else {
+    studio.preview_heart(it => it.outline.move(handle, it.outline.position(handle) + step * nudge))
+  }
+
   studio.finish()
 }
 

@@ -1,5 +1,5 @@
 import ../art/picture { polygon }
-import ../design/heart { Heart, Punch, bench_reach }
+import ../design/heart { Heart, Punch, bench_reach, punch_step }
 import ../design/percent { Percent }
 import ../design/piercing { Motif, Pattern }
 import ../geometry { Point, origin }
@@ -72,7 +72,7 @@ view Puncher() {
       punch(@aim)
     } else {
       step = arrow_of(event) else return
-      moved = @aim + step * 0.1
+      moved = @aim + step * (if event.shift { punch_step } else { 0.1 })
       if moved.length() < bench_reach { @aim = moved }
     }
 
