@@ -55,6 +55,39 @@ test "a beam is drawn level just when equal ink is drawn on it" (from: Design, t
   expect weighing.mobile() == Ornament.of(to.tiers).mobile()
 }
 
+// All that hangs from one end of a beam. `depth` is midway between its two sides' own.
+data Side { ink: Int, x: F64, depth: F64 }
+
+test "the sides of a beam hang equally far out, and the heavier one hangs lower" (
+  from: Design,
+  to: Design,
+  ms: u8,
+) {
+  var weighing = settled(from.tiers), sides = List<Side>()
+  weighing.redesign(to.tiers)
+  weighing.pass_time(ms)
+  for piece in weighing.mobile().pieces {
+    at = piece.place.at
+    if piece.part is :heart | :plume {
+      sides.push(Side { ink: measured(piece), x: at.x, depth: at.y })
+    }
+
+    if piece.part != :beam { continue }
+    (some(answer), some(load)) = (sides.pop(), sides.pop()) else panic("a beam has two sides")
+    expect (load.x + answer.x - 2 * at.x).abs() < 1e-6
+    expect (load.x < answer.x) != piece.place.is_mirrored
+    expect (load.depth > answer.depth + 1e-6) == (load.ink > answer.ink)
+    expect (load.depth < answer.depth - 1e-6) == (load.ink < answer.ink)
+    sides.push(Side { ink: load.ink + answer.ink, x: at.x, depth: (load.depth + answer.depth) / 2 })
+  }
+}
+
+test "a lifted heart, which weighs nothing, is well clear of its pan" {
+  [heart, plume] = Weighing.of([Tier {}]).mobile().pieces.filter(it => it.part is :heart | :plume)
+    else panic("there should be two loads")
+  expect heart.place.at.y < plume.place.at.y - 20
+}
+
 test "the beams keep their size while the plume is held" {
   var weighing = settled([Tier {}])
   before = weighing.mobile().pans
