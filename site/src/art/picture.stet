@@ -73,6 +73,13 @@ pub fn Layers.of(pieces: [Piece]) -> Layers {
   claim result.fittings.size + result.loads.size == pieces.size
   claim ink_in(result.loads) == ink_in(pieces)
 
+  // A heart weighs what its plume does, so the sum alone would let one stand in for the other.
+  claim every piece in pieces {
+    if piece.part is :heart | :plume {
+      any load in result.loads { identical(load, piece) }
+    }
+  }
+
   Layers {
     fittings: pieces.filter(piece => not piece.is_weighed()),
     loads: pieces.filter(piece => piece.is_weighed()),

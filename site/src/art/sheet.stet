@@ -1,6 +1,6 @@
 // Lays an ornament out on paper, in tenths of a millimeter.
 import math { pi }
-import ../design/print { Print }
+import ../design/print { Pairs, Print }
 import ../geometry { Bounds, Place, Point, nearest, ratio }
 import ../rules/repeats { copies }
 import ./collar { broad_collar }
@@ -9,8 +9,11 @@ import ./hall { Hall }
 import ./ornament { Ornament }
 import ./picture { Piece, disc, fill, line, placed, xy }
 
-// The long side of A3. Twice any number of pairs divides it.
+// The long side of A3.
 pub const sheet_width = 4200
+
+// The claims on `copies` are about a length of whole steps, which has to be the paper's.
+claim every pairs: Pairs { sheet_width % (2 * pairs) == 0 }
 
 // A repeat's ink is taken to lie within this many steps of where it's put. seams.tests checks that.
 pub const reach_in_steps = 2

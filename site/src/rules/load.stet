@@ -41,6 +41,12 @@ pub fn Load.of(mark: Mark) -> Load { Load { marks: [mark], ink: mark.ink() } }
 pub fn Load.answering(wanted: Size, offered: [Mark]) -> Load {
   claim result.ink == wanted
 
+  // One great drop would weigh as much, so the answer has to be made of what's offered, as far as
+  // that fits.
+  spec taken = result.marks.size - 1
+  claim 0 <= taken <= offered.size and result.marks[..taken] == offered[..taken]
+  claim if taken < offered.size { covered(result.marks[taken]) < covered(offered[taken]) }
+
   Load { marks: measure_out(offered, wanted), ink: wanted }
 }
 
