@@ -1,5 +1,6 @@
-import test_tabs { BrowserTab, TestFile, css, open_tab }
-import ../design/print { Print }
+import test_tabs { BrowserTab, TestFile, becomes_true, css, open_tab }
+import ../design/print { Layout, Print }
+import ../helpers { number }
 import ../reading { open_settled, path_of, saved_design, settle }
 
 with test_tabs
@@ -92,4 +93,25 @@ test "the pink stencil of a weighing has nothing but black and white" {
   stencil = download(tab).text()
   colors = Set.of(stencil.split_text("rgb(")[1..].map(rest => Text(rest.cut(')').0)))
   expect colors.keys().sorted() == ["0,0,0", "255,255,255"]
+}
+
+test "the screen shows the whole sheet, in the file's own proportions" {
+  set_time_limit(5m)
+  tab = open_settled()
+  tab.resize(each(360, 1400), 740)
+  tab.click("Print")
+  for layout in Layout.all {
+    tab.click(layout.label)
+    height = number((download(tab).text().cut_text(`viewBox="0 0 4200 `).1 else "").cut('"').0)
+
+    // The image has no size of its own until it has loaded.
+    expect becomes_true(20s, () => {
+      if not tab.is_visible(css("#proof")) { return false }
+      box = tab.bounding_box(css("#proof"))
+      (box.height - box.width * height / 4200).abs() < 1
+    })
+
+    (shown, frame) = (tab.bounding_box(css("#proof")), tab.bounding_box(css(".zoomable-frame")))
+    expect shown.width < frame.width + 1 and shown.height < frame.height + 1
+  }
 }
