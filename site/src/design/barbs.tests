@@ -28,6 +28,29 @@ test "every barb of a grown plume is there, and the drop is small" (plume: Plume
   expect marks[offered.size].ink() < ink / 100
 }
 
+test "a plume whose corners mostly round outward keeps its last barb" {
+  plume = Plume {
+    form: :fan,
+    vane: :pointed,
+    feathers: 8,
+    spread: 2,
+    curl: 0,
+    bends: [
+      [11, 1, -1998, -1994, 0, 0, 0],
+      [2, 3, 8, 11, 0, 1985, 0],
+      [0, -1999, 4, 8, 0, 2, 0],
+      [2, 6, 7, 0, 0, 0, 0],
+      [0, 0, 0, 0, 0, 0, 0],
+      [0, 10, 3, 0, 0, 0, 0],
+      [0, 1, 0, -1993, 0, 0, 0],
+      [0, 0, -1993, 0, 0, 0, 0],
+      [3, 7, 0, 0, 0, 0, 0],
+    ],
+  }
+
+  expect grown(plume, 52).marks.size == strokes_of(plume, 52 * ink_per_square_mm).size + 1
+}
+
 test "no ink is laid on other ink, however the plume is tangled" (plume: Plume, area: SquareMm) {
   set_time_limit(120s)
   expect covers_its_weight(grown(plume, 300))

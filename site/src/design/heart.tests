@@ -36,6 +36,12 @@ test "a heart covers just the paper that it weighs, as a load or as an answer" (
   expect answer.marks.size == 2 and answer.marks[1].ink() < ink / 100
 }
 
+test "an answering heart is a heart from when it starts to grow" {
+  for ink in 0..4 * ink_per_square_mm by 100 {
+    expect Load.answering(ink, sized_for([Heart {}.shape()], ink)).marks.size == 2
+  }
+}
+
 // Each handle is in a corner of its box, which two of the bits choose.
 fn extreme_outline(bits: Int) -> Outline {
   var outline = Cut.plump.outline()
