@@ -28,7 +28,10 @@ pub fn scale_for(shapes: [Shape], ink: Int) -> F64 {
   trial_scale * (share_before_drop * F64(ink) / F64(trial_ink)).sqrt()
 }
 
-pub fn sized_for(shapes: [Shape], ink: Int) -> List<Mark> {
+pub fn sized_for(shapes: [Shape], ink: Size) -> List<Mark> {
+  // Every shape gets a mark, and there's ink enough for them all.
+  claim result.size == shapes.size and result.sum(covered) <= ink
+
   scale = scale_for(shapes, ink)
   shapes.map(shape => shape.mark(scale))
 }
