@@ -1,8 +1,8 @@
 // What lies in a pan. Shapes are drafted in floats, at any size, and become marks on the grid here.
-import ../geometry { Bounds, Point, nearest }
+import ../geometry { Bounds, Point, nearest, ratio }
 import ./ink { Corner, Mark, covered, measure_out, steps_per_mm }
 
-// Shapes are sized a little light, so that all of them still fit once they've been rounded.
+// Shapes are sized a little light, so that they nearly always still fit once they've been rounded.
 const share_before_drop = 0.997
 
 // To find how much ink some shapes have, they're weighed at this many millimeters to a unit.
@@ -32,8 +32,15 @@ pub fn sized_for(shapes: [Shape], ink: Size) -> List<Mark> {
   // Every shape gets a mark, and there's ink enough for them all.
   claim result.size == shapes.size and result.sum(covered) <= ink
 
-  scale = scale_for(shapes, ink)
-  shapes.map(shape => shape.mark(scale))
+  var scale = scale_for(shapes, ink)
+  loop {
+    marks = shapes.map(shape => shape.mark(scale))
+    total = marks.sum(mark => mark.ink())
+    if total <= ink { return marks }
+
+    // Rounding has made them too heavy. Each try is smaller, and a small enough one has no ink.
+    scale *= min(0.9995, ratio(ink, total).sqrt())
+  }
 }
 
 pub type Load { pub readonly marks: List<Mark>, pub readonly ink: Int }
