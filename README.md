@@ -24,19 +24,30 @@ It's written in Stet, whose pages are experimental. It has only been tried in Ch
     slow/seams.sh                     # compares more seams in pixels, in about two minutes
     stet release                      # writes the site to site/dist
 
+## Questions for the owner
+
+- **May two hearts, or two plumes, overlap?** Each is weighed by itself, so both count in full though
+  the paper is inked once. With three twins and every Closeness at 50, that hides 23% of the pink. The
+  pattern book's ornaments hide none. The alternative is to stop Closeness where like inks meet, which
+  would change some saved designs.
+- **Is one saved design enough?** The pattern book replaces it, choosing another form clears that
+  plume's combing and sliders, and taking down a beam drops its answer. Undo brings each back, but only
+  until a reload, or an edit in another tab. The alternatives are a shelf of designs, or saving Undo.
+- **Should a PNG carry its size on paper?** It has ten pixels to the millimeter, but doesn't say so, and
+  has to be scaled to 420 mm when it's printed. The SVG has its size.
+
 ## Where the brief was open
 
 - **Ink is area.** Only hearts and plumes are weighed. Pans, cords, beams and trim weigh nothing, and
   the grain isn't taken off.
 - **A drop makes up the weight.** Whole barbs never add up to a heart exactly, so a small lozenge at
   the root holds the rest, which is under 1% of a grown plume. An answering heart has one too.
-- **Each side is weighed by itself.** Within a plume, feathers pass behind each other and never
-  overlap. If you push two plumes or two hearts across each other, both still count in full.
+- **Within a plume, feathers pass behind each other,** and never overlap.
 - **Hearts and plumes are printed last,** over any fitting that they cross. Only the grain breaks them.
 - **There are no tints,** so a stencil is all black or white. Anubis's halo is made of fine rings.
 - **The stand holds four beams,** one above another, which is sixteen hearts' worth of ink.
 - **A print always shows the settled ornament,** even if the heart is lifted or the plume is growing.
-- **Choosing a form starts that plume afresh,** without its combing. Undo brings that back.
+- **A mirrored punch** makes one hole in the middle if that reaches the click, and otherwise a pair.
 
 ## The rules, and how they're kept
 
@@ -46,17 +57,20 @@ and the spacing of repeats. Where the ink lies on the paper is worked out in flo
 **An answer has exactly as much ink as its load.**
 Proved: the marks of every plume and answering heart add up, by the shoelace formula, to all that
 hangs on the other side of its beam. A twin hangs as much ink as the side that it mirrors, so the
-hearts and plumes that are hung weigh just what the ornament is credited with.
-Only tested: that the path of a heart or a grown plume covers exactly that much paper, with nothing
-crossing or overlapping, for combed plumes from 50 to 45,000 mm²; that all are hung at one scale; that a
-grown plume has all its barbs and a small drop; and that a twin is a mirror image. While a plume is
-still growing, its drop may lie on a quill for a moment.
+hearts and plumes that are hung weigh just what the ornament is credited with. An answer's marks are
+sized to fit in its ink together, and a drop never stands in for the next mark if that would have fitted.
+Only tested: that the path of a heart or a plume covers exactly that much paper, with nothing crossing
+or overlapping, for combed plumes from 50 to 45,000 mm², and on the two lowest beams as they grow or
+draw in; that each is hung on its own side, and all at one scale; that a grown plume has all its barbs
+and a small drop; and that a twin is a mirror image. For the moment in which a growing heart is under
+about 2 mm², its holes are as fine as the 0.01 mm grid, and their edges may cross.
 
 **A beam is level exactly when its two sides carry equal ink.**
 Proved: at every moment, a beam's tilt is zero just when its two weights are equal, the heavier side
 is the lower, and each beam's load is the whole of the beam below. Once the heart is down, the scales
 hold that heart's weight, and what's hung weighs what the scales say. A print's tilts are all zero.
-Only tested: that a beam is drawn at the angle of its tilt, and that the figures are those weights.
+Only tested: that a beam is drawn tipped the way of its tilt, with its heavier side hanging lower, and
+that the figures are those weights.
 
 **Every edit settles back into balance.**
 Proved: four seconds after the scales are given a design, or the heart is lifted or set down, every
@@ -77,19 +91,26 @@ The print on the screen is the SVG file that you download, and the PNG is drawn 
 Only tested, pixel by pixel on the built site, in every layout: that both downloads of the print, each
 ink's sheet and each stencil equal the page's image, when they're asked for straight after a change;
 that the two inks' sheets overprint to make the print; and that a stencil is its ink's sheet in black.
-A border's PNG is also tried with another change coming while it's being made.
+PNGs are also tried with other changes and requests coming while they're being made. A page test checks
+that the image is shown in the file's proportions.
 
 **Repeats join cleanly.**
-Proved: along a side of a border or a wall, repeats are evenly spaced and alternate, each has a
-matching one a sheet's length away, and none within the given reach of the paper is left out.
-Only tested: for generated ornaments and settings, that the real ink stays within that reach, and that
-the same lines cross opposite edges in the same order; in pixels, that those edges match for each
-design in the pattern book; and that a collar is even and symmetrical.
+Proved: the places that are worked out for a row of repeats are evenly spaced and alternate, each has a
+matching one a whole row away, and none within the given reach of the row is left out. Every number of
+repeats divides the paper's width.
+Only tested: that borders and walls are laid out from those places; for generated ornaments and
+settings, that the real ink stays within that reach, and that the same lines cross opposite edges in
+the same order; in pixels, that those edges match for each design in the pattern book; and that a
+collar is even and symmetrical.
 
 **Nothing is cut off.**
 Only tested, for generated ornaments and settings: that all the ink of a weighing, a pendant or a
 collar is on the paper, and that none reaches the top or the bottom of a border. A pendant's cord
 runs off the top edge, which it hangs from.
+
+**The design is kept, and the keyboard can make all of it.**
+Only tested: that an edit outlasts a reload, and a kill of the browser six seconds later; and that the
+keys can work each comb, and reach any place for a bead or a punch.
 
 ## The code
 
