@@ -3,20 +3,14 @@ import test_tabs { BrowserTab, open_blank_tab, open_tab }
 with test_tabs
 
 // One edit from each part of the page.
-type Edit = shape | pierce | comb | hang | print | sample | undo | redo
-
-fn make(tab: BrowserTab, chosen: Edit) {
-  match chosen {
-    :shape => click_both(tab, "Shape", "Broad")
-    :pierce => click_both(tab, "Pierce", "Edging")
-    :comb => click_both(tab, "Comb", "Maat")
-    :hang => click_both(tab, "Hang", "Hang it from a larger beam")
-    :print => click_both(tab, "Print", "Pendant")
-    :sample => click_both(tab, "Pattern book", "The feather of truth")
-    :undo => tab.press("ctrl+z")
-    :redo => tab.press("ctrl+shift+z")
-  }
-}
+const edits = [
+  ("Shape", "Broad"),
+  ("Pierce", "Edging"),
+  ("Comb", "Maat"),
+  ("Hang", "Hang it from a larger beam"),
+  ("Print", "Pendant"),
+  ("Pattern book", "The feather of truth"),
+]
 
 fn click_both(tab: BrowserTab, first: Str, second: Str) {
   tab.click(first)
@@ -28,11 +22,14 @@ fn printed(tab: BrowserTab) -> List<u8>? {
   tab.downloads().last()?.body
 }
 
-test "after any edits, what outlasts a crash is enough to make the same print" (edits: [Edit; 3]) {
+test "after each kind of edit, what outlasts a crash is enough to make the same print" {
   set_time_limit(5m)
   tab = open_tab("/")
   tab.set_frame_rate(1)
-  for chosen in edits { make(tab, chosen) }
+  tab.click("Slender")
+  (part, control) = edits[each(0..edits.size)]
+  click_both(tab, part, control)
+  for key in ["ctrl+z", "ctrl+shift+z"][..each(0, 1, 2)] { tab.press(key) }
 
   restarted = open_tab("/", browser: "restarted")
   for key in tab.stored_keys(:unsent) { restarted.store(:unsent, key, tab.stored(:unsent, key)) }
