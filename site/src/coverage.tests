@@ -62,9 +62,11 @@ fn inked_width(edges: [Edge], top: F64, bottom: F64) -> F64? {
   width
 }
 
-pub fn covers_exactly(path: Str, ink: Int) -> Bool {
-  area_covered_once(polygons_of(path)) is some(area) and (2 * area).round() == F64(ink)
+pub fn cover_together(polygons: [List<Point>], ink: Int) -> Bool {
+  area_covered_once(polygons) is some(area) and (2 * area).round() == F64(ink)
 }
+
+pub fn covers_exactly(path: Str, ink: Int) -> Bool { cover_together(polygons_of(path), ink) }
 
 pub fn covers_its_weight(load: Load) -> Bool { covers_exactly(load.path(), load.ink) }
 
