@@ -1,6 +1,7 @@
 // Measures how near a settled ornament's hearts come to each other, and its plumes.
 import ../coverage { cover_together }
-import ../design/design { Answer, Tier }
+import ../design/design { Answer, Design, Tier }
+import ../design/extremes { extreme_design }
 import ../design/percent { Percent }
 import ../geometry { Point }
 import ../helpers { polygons_of }
@@ -38,4 +39,27 @@ test "a twin of a twin shows four whole hearts and four whole plumes" {
     expect loads.size == 4 and loads.sum(load => load.ink) / 200 == 675_444
     expect shows_all_its_ink(ornament, part)
   }
+}
+
+fn expect_all_ink_shown(tiers: [Tier]) {
+  ornament = Ornament.of(tiers)
+  expect shows_all_its_ink(ornament, :heart) and shows_all_its_ink(ornament, :plume)
+}
+
+test "the hearts together cover as much paper as they weigh, and so do the plumes" (
+  design: Design,
+) {
+  set_time_limit(10m)
+  expect_all_ink_shown(design.tiers)
+}
+
+test "so they do with the sliders at their ends" (seed: u64) {
+  set_time_limit(10m)
+  expect_all_ink_shown(extreme_design(seed).tiers)
+}
+
+test "so they do under every choice of answers" {
+  set_time_limit(10m)
+  answers = [0, 1, 2].map(_ => Answer.all[each(0..3)])
+  expect_all_ink_shown(hung(answers, 80))
 }
