@@ -6,6 +6,7 @@ import ../rules/ink { ink_per_square_mm }
 import ../rules/load { Drawing, Load }
 import ./fittings
 import ./picture { Part, Piece, ink_in, placed, weighed }
+import ./profile { Profile, shortest_arm }
 
 // The measurements of one beam. Its arms are equal, and its pans hang `drop` below it.
 pub data Rig { arm: F64, drop: F64, pan: F64, bounds: Bounds }
@@ -15,9 +16,14 @@ pub Rig is vector
 const narrowest_loads = 94.0
 const shortest_drop = 128.0
 
-// Makes room on each beam for its fully grown answer.
-pub fn rigs_for(tiers: [Tier], heart: Load, answers: [Frozen<Load>]) -> List<Rig> {
-  var rigs = List<Rig>()
+// Makes room on each beam for its fully grown answer, and keeps like inks off each other.
+pub fn rigs_for(
+  tiers: [Tier],
+  heart: Load,
+  answers: [Frozen<Load>],
+  profiles: [Profile],
+) -> List<Rig> {
+  var rigs = List<Rig>(), pink = Profile.of(heart), blue = Profile.empty()
   for i, tier in tiers {
     pan = 10 + 0.42 * ratio(answers[i].ink, ink_per_square_mm).sqrt()
     below = rigs.last() else Rig { arm: 0, drop: 0, pan, bounds: in_pan(heart.bounds(), pan) }
@@ -26,7 +32,16 @@ pub fn rigs_for(tiers: [Tier], heart: Load, answers: [Frozen<Load>]) -> List<Rig
     left = below.bounds.moved(Point(0, -below.drop))
     twin = Bounds { ..left, left: -left.right, right: -left.left }
     right = if tier.answer == :twin { twin } else { in_pan(answers[i].bounds(), pan) }
-    arm = max(narrowest_loads, left.right - right.left) * between(0.58, 0.28, tier.closeness)
+    asked = max(narrowest_loads, left.right - right.left) * between(0.58, 0.28, tier.closeness)
+    (facing_pink, facing_blue) = match tier.answer {
+      :plume => (Profile.empty(), copy profiles[i])
+      :heart => (copy profiles[i], Profile.empty())
+      :twin => (pink.mirrored(), blue.mirrored())
+    }
+
+    arm = max(asked, max(shortest_arm(pink, facing_pink), shortest_arm(blue, facing_blue)))
+    pink = Profile.hung(pink, facing_pink, arm)
+    blue = Profile.hung(blue, facing_blue, arm)
     stout = fittings.stoutness(arm)
     drop = max(shortest_drop, 20 * stout - min(left.top, right.top))
     bounds = Bounds { left: -arm, right: arm }.padded(13 * stout)

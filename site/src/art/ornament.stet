@@ -4,6 +4,7 @@ import ../geometry { Bounds }
 import ../rules/load { Load }
 import ./mobile { Hanging, Mobile, Rig, hang, rigs_for }
 import ./picture { ink_in }
+import ./profile { Profile }
 
 pub type Ornament {
   pub readonly tiers: List<Tier>,
@@ -11,6 +12,8 @@ pub type Ornament {
   // A twin's load only holds its weight, since it's drawn by mirroring the other side.
   pub readonly answers: List<Frozen<Load>>,
   pub readonly beams: List<Hanging>,
+  // One for each answer. Tracing them all again at every edit would slow a drag.
+  profiles: List<Profile>,
 }
   claim @answers.size == @tiers.size and @beams.size == @tiers.size
   claim @tiers.size > 0 and @heart == @tiers[0].heart.load()
@@ -25,37 +28,44 @@ pub type Ornament {
 pub fn Ornament.of(tiers: [Tier]) -> Ornament {
   claim result.tiers == tiers
 
-  grown(tiers, [], [])
+  grown(tiers, [], [], [])
 }
 
 // Growing a plume takes a while, so those that haven't changed are kept.
 pub fn Ornament.redesigned(self, tiers: [Tier]) -> Ornament {
   claim result.tiers == tiers
 
-  grown(tiers, @tiers, @answers)
+  grown(tiers, @tiers, @answers, @profiles)
 }
 
-fn grown(tiers: [Tier], old_tiers: [Tier], old_answers: [Frozen<Load>]) -> Ornament {
+fn grown(
+  tiers: [Tier],
+  old_tiers: [Tier],
+  old_answers: [Frozen<Load>],
+  old_profiles: [Profile],
+) -> Ornament {
   heart = tiers[0].heart.load()
-  var answers = List<Frozen<Load>>(), carried = heart.ink
+  var answers = List<Frozen<Load>>(), profiles = List<Profile>(), carried = heart.ink
   for i, tier in tiers {
     invariant carried == heart.ink + answers.sum(it => it.ink)
 
     if old_tiers.get(i) == tier and old_answers[i].ink == carried {
       answers.push(old_answers[i])
+      profiles.push(old_profiles[i])
     } else {
       answers.push(Frozen.of(Load.answering(carried, tier.marks(carried))))
+      profiles.push(Profile.of(answers[i]))
     }
 
     carried *= 2
   }
 
-  rigs = rigs_for(tiers, heart, answers)
+  rigs = rigs_for(tiers, heart, answers, profiles)
   beams = List.filled_by(tiers.size, i => {
     Hanging { rig: rigs[i], answer: tiers[i].answer, drawing: answers[i].drawing() }
   })
 
-  Ornament { tiers, heart, answers, beams }
+  Ornament { tiers, heart, answers, beams, profiles }
 }
 
 pub fn Ornament.mobile(self) -> Mobile {
