@@ -108,8 +108,8 @@ h1 .heart { color: #e82492; }
 
 .beam { display: grid; grid-template-columns: 6.8rem 1fr; align-items: center; gap: 0.4rem 0.5rem; padding: 0.55rem 0.75rem; border: 1px solid var(--rule); border-radius: var(--radius); }
 .beam h2 { margin: 0; font: 600 1.15rem var(--font-heading); }
-.beam .slider { grid-column: 1 / -1; }
-.beam legend { position: absolute; clip-path: inset(50%); }
+.beam .slider, .beam p { grid-column: 1 / -1; }
+.beam legend, .beam p:empty { position: absolute; clip-path: inset(50%); }
 
 /* The print */
 

@@ -155,7 +155,9 @@ fn expect_stop_where_inks_meet(tiers: [Tier]) {
     expect (top_arm(ornament) - max(asked, top_arm(closest))).abs() < 1e-6
     gap = least_gap(ornament)
     expect gap > 0
-    if top_arm(ornament) > asked + 1e-6 { expect gap <= 2 }
+    is_held = top_arm(ornament) > asked + 1e-6
+    expect ornament.rigs()[tiers.size - 1].is_at_stop() == is_held
+    if is_held { expect gap <= 2 }
   }
 }
 

@@ -8,9 +8,12 @@ import ./fittings
 import ./picture { Part, Piece, ink_in, placed, weighed }
 import ./profile { Profile, shortest_arm }
 
-// The measurements of one beam. Its arms are equal, and its pans hang `drop` below it.
-pub data Rig { arm: F64, drop: F64, pan: F64, bounds: Bounds }
+// The measurements of one beam. Its arms are equal, and its pans hang `drop` below it. `asked_arm`
+// is what its Closeness asks for.
+pub data Rig { arm: F64, asked_arm: F64, drop: F64, pan: F64, bounds: Bounds }
 pub Rig is vector
+
+pub fn Rig.is_at_stop(self) -> Bool { @arm > @asked_arm }
 
 // A beam always makes room for this much, so that a plume can be seen to draw in beneath it.
 const narrowest_loads = 94.0
@@ -26,7 +29,7 @@ pub fn rigs_for(
   var rigs = List<Rig>(), pink = Profile.of(heart), blue = Profile.empty()
   for i, tier in tiers {
     pan = 10 + 0.42 * ratio(answers[i].ink, ink_per_square_mm).sqrt()
-    below = rigs.last() else Rig { arm: 0, drop: 0, pan, bounds: in_pan(heart.bounds(), pan) }
+    below = rigs.last() else Rig { arm: 0, asked_arm: 0, drop: 0, pan, bounds: in_pan(heart.bounds(), pan) }
 
     // These two are measured from the height of the pans, which is the same for every beam.
     left = below.bounds.moved(Point(0, -below.drop))
@@ -47,7 +50,7 @@ pub fn rigs_for(
     bounds = Bounds { left: -arm, right: arm }.padded(13 * stout)
       .joined(left.moved(Point(-arm, drop)))
       .joined(right.moved(Point(arm, drop)))
-    rigs.push(Rig { arm, drop, pan, bounds })
+    rigs.push(Rig { arm, asked_arm: asked, drop, pan, bounds })
   }
 
   rigs

@@ -1,5 +1,6 @@
 import icons { Icon }
 import ../design/design { Answer, Tier, most_beams }
+import ../scene
 import ../studio
 import ./controls { Choices, Slider }
 
@@ -23,6 +24,8 @@ pub view HangPanel() {
 }
 
 view BeamCard(index: Int, tier: Tier) {
+  live is_at_stop = scene.weighing.ornament.beams.get(index) is some(beam) and beam.rig.is_at_stop()
+
   <div class="beam" role="group" aria-label="Beam {index + 1}">
     <h2>"Beam {index + 1}"</h2>
     if index > 0 {
@@ -43,6 +46,9 @@ view BeamCard(index: Int, tier: Tier) {
       setting={tier.closeness}
       on.slide={studio.preview(it => it.tiers[index].closeness = value)}
     />
+    <p role="status">
+      if @is_at_stop { "As close as they'll go." }
+    </p>
   </div>
 }
 

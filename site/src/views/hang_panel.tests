@@ -1,4 +1,4 @@
-import test_tabs { BrowserTab, css, in_row, wait }
+import test_tabs { BrowserTab, css, in_row, open_tab, wait }
 import ../design/design { Design }
 import ../design/heart { Heart }
 import ../design/outline { Cut }
@@ -132,4 +132,53 @@ test "the tools edit the heart and the plume that were last picked" (picks: [Pic
     expect (tier.heart.motif == :star) == (i == heart_beam)
     expect (tier.plume.vane == :pointed) == (i == plume_beam)
   }
+}
+
+const notice = "As close as they'll go."
+
+fn notices(tab: BrowserTab) -> List<Text> { tab.texts(css(".beam [role=status]")) }
+
+fn set_every_closeness(tab: BrowserTab, closeness: Str) {
+  for beam in 1..=tab.count(css(".beam")) {
+    tab.type(in_row("Beam {beam}", "Closeness"), closeness)
+  }
+}
+
+fn expect_four_pairs_at_their_stops(tab: BrowserTab) {
+  settle()
+  expect notices(tab) == ["", notice, notice]
+  for beam in 1..=3 { expect tab.value(in_row("Beam {beam}", "Closeness")) == "50" }
+  expect figures(tab) == [1688.61, 1688.61, 3377.22, 3377.22, 6754.44, 6754.44]
+  expect tab.texts(css(".verdict")) == ["Level", "Level", "Level"]
+  expect tab.count(css("[data-part=heart]")) == 4 and tab.count(css("[data-part=plume]")) == 4
+}
+
+test "a beam that's held longer than its Closeness asks says so, and no weight changes" {
+  tab = open_with_beams(2)
+  for beam in ["Beam 2", "Beam 3"] { tab.click(in_row(beam, "Twin")) }
+  set_every_closeness(tab, "50")
+  expect_four_pairs_at_their_stops(tab)
+}
+
+test "a crowded design that an older version saved keeps its settings, and hangs at its stops" {
+  tab = open_tab("/")
+  twin = `{"answer":"twin","closeness":50}`
+  tab.store(each(:local, :unsent), "design", `{"tiers":[{"closeness":50},` + "{twin},{twin}]}")
+  tab.reload()
+  tab.set_frame_rate(5)
+  tab.click("Hang")
+  expect_four_pairs_at_their_stops(tab)
+}
+
+test "the Closeness that was chosen takes effect again once there's room" {
+  tab = open_with_beams(1)
+  tab.click(in_row("Beam 2", "Twin"))
+  set_every_closeness(tab, "100")
+  expect notices(tab) == ["", notice]
+  tab.click(in_row("Beam 2", "Heart"))
+  expect notices(tab) == ["", ""] and tab.value(in_row("Beam 2", "Closeness")) == "100"
+  tab.click("Undo")
+  expect notices(tab) == ["", notice]
+  set_every_closeness(tab, "0")
+  expect notices(tab) == ["", ""]
 }
