@@ -1,14 +1,21 @@
 // Measures how near a settled ornament's hearts come to each other, and its plumes.
+import crc
 import sim
 import ../coverage { cover_together }
+import ../design/comb { Comb }
 import ../design/design { Answer, Design, Tier }
 import ../design/extremes { extreme_design }
+import ../design/pattern_book { Sample }
 import ../design/percent { Percent }
+import ../design/print { Print }
 import ../geometry { Point, nearest, ratio }
 import ../helpers { polygons_of }
 import ./ornament { Ornament }
 import ./picture { Part, Piece, fill }
+import ./sheet { Sheet }
+import ./svg_file { svg_file }
 import ./tracing { bounds_of, traced }
+import ./weighing { Weighing }
 
 // A fresh heart, hung from more beams that have these answers.
 fn hung(answers: [Answer], closeness: Percent) -> List<Tier> {
@@ -189,4 +196,57 @@ test "the stops follow an edit to any heart or plume" (first: u64, second: u64) 
   edit edited = tiers[Sim.below(tiers.size)]
   if Sim.below(2) == 0 { edited.heart = other.heart } else { edited.plume = other.plume }
   expect before.redesigned(tiers).rigs() == Ornament.of(tiers).rigs()
+}
+
+fn stops(ornament: Ornament) -> List<Bool> { ornament.rigs().map(rig => rig.is_at_stop()) }
+
+fn printed(ornament: Ornament, settings: Print = Print {}) -> Text {
+  svg_file(Sheet.of(ornament, settings), settings, :print)
+}
+
+test "two great hearts hang side by side, and more Closeness changes nothing in the print" {
+  ornament = Ornament.of(hung([:heart, :twin], 75))
+  expect 0 < gap_across(ornament, :heart) <= 2
+  expect printed(with_top_at(ornament, 100)) == printed(ornament)
+}
+
+test "twin plumes settle just apart however they're combed, and still cross their own hearts" {
+  var tiers = hung([:twin], 100), weighing = Weighing.of(tiers), arms = List<F64>()
+  weighing.set_lifted(false)
+
+  // The comb is left still, and then takes the outer feathers in, and out again.
+  for (from, to) in [(0.7, 0.7), (0.7, 0.4), (0.4, 0.9)] {
+    Comb.sweep.stroke(edit tiers[0].plume, Point(from, -0.4), Point(to, -0.4), true)
+    weighing.redesign(tiers)
+    weighing.pass_time(100, is_held: true)
+    weighing.pass_time(4000)
+    [heart, plume, twin_heart, twin_plume] =
+      weighing.mobile().pieces.filter(it => it.ink > 0) else panic("there should be four loads")
+    expect weighing.is_at_rest() and 0 < gap_between([plume], [twin_plume]) <= 2
+    expect gap_between([heart], [plume]) == 0 and gap_between([twin_heart], [twin_plume]) == 0
+    arms.push(weighing.rigs[1].arm)
+  }
+
+  expect arms[1] < arms[0] - 2 and arms[2] > arms[1] + 2
+}
+
+test "the long procession's top beam grows just enough to part the great plumes" {
+  ornament = Ornament.of(Sample.procession.design().tiers)
+  expect stops(ornament) == [false, false, false, true] and 0 < gap_across(ornament, :plume) <= 2
+}
+
+// The checksums are of the files that were printed before beams had stops.
+test "a design in which no beam reaches its stop prints as it always did" {
+  (design, checksum) = each(
+    (Design { tiers: hung([:heart], 100) }, 4083596652),
+    (Design { tiers: hung([:twin], 0) }, 1920263817),
+    (Sample.fresh.design(), 1198556582),
+    (Sample.truth.design(), 415717635),
+    (Sample.peacocks.design(), 2799477901),
+    (Sample.lace.design(), 2330827967),
+  )
+
+  ornament = Ornament.of(design.tiers)
+  expect not stops(ornament).has(true)
+  expect crc.crc32(0, printed(ornament, settings: design.print)) == checksum
 }
