@@ -79,6 +79,19 @@ export function pageTools() {
     return image;
   }
 
+  // A PNG's width and height in millimeters, as a printing program reads them. It's null unless just
+  // one resolution, in pixels to the meter, comes before the pixels.
+  async function sizeOnPaper(png) {
+    const file = new DataView(await png.arrayBuffer());
+    const typeAt = (at) => new TextDecoder().decode(file.buffer.slice(at + 4, at + 8));
+    const chunks = [];
+    for (let at = 8; typeAt(at) !== "IDAT"; at += 12 + file.getUint32(at)) {
+      if (typeAt(at) === "pHYs") chunks.push(at + 8);
+    }
+    if (chunks.length !== 1 || file.getUint8(chunks[0] + 8) !== 1) return null;
+    return [0, 4].map((axis) => (1000 * file.getUint32(16 + axis)) / file.getUint32(chunks[0] + axis));
+  }
+
   function pixels(image, width, height) {
     const pen = new OffscreenCanvas(width, height).getContext("2d");
     pen.drawImage(image, 0, 0, width, height);
@@ -98,5 +111,5 @@ export function pageTools() {
     return (1e6 * count) / values.length;
   }
 
-  return { until, press, click, slide, openSample, choose, download, downloaded, imageOf, pixels, isSame, misses };
+  return { until, press, click, slide, openSample, choose, download, downloaded, imageOf, sizeOnPaper, pixels, isSame, misses };
 }
