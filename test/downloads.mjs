@@ -1,9 +1,10 @@
 #!/usr/bin/env node
 // Compares both downloads with the page's image, pixel by pixel, for every sheet of every layout.
+// The two must also be the same size on paper.
 import assert from "node:assert/strict";
 import { inPage } from "./support/chromium.mjs";
 
-const found = await inPage(async ({ press, choose, downloaded, imageOf, isSame, openSample }) => {
+const found = await inPage(async ({ press, choose, downloaded, imageOf, sizeOnPaper, isSame, openSample }) => {
   const stencil = "Plain black, to make a stencil";
   const found = {};
 
@@ -12,11 +13,14 @@ const found = await inPage(async ({ press, choose, downloaded, imageOf, isSame, 
   }
 
   async function compare(title, name, shown) {
-    const png = await imageOf(await downloaded(`feathers-${name}.png`));
+    const file = await downloaded(`feathers-${name}.png`);
+    const png = await imageOf(file);
     const svg = await (await downloaded(`feathers-${name}.svg`)).text();
     const [width, height] = svg.match(/viewBox="0 0 (\d+) (\d+)"/).slice(1).map(Number);
+    const mm = svg.match(/width="([\d.]+)mm" height="([\d.]+)mm"/).slice(1).map(Number);
     found[title] = {
       size: png.naturalWidth === width && png.naturalHeight === height,
+      onPaper: String(await sizeOnPaper(file)) === String(mm),
       png: isSame(png, shown, width, height),
       svg: isSame(await imageOf(svg), shown, width / 3, Math.ceil(height / 3)),
     };
@@ -57,5 +61,5 @@ const found = await inPage(async ({ press, choose, downloaded, imageOf, isSame, 
 
 console.table(found);
 for (const [title, checks] of Object.entries(found)) {
-  assert.deepEqual(checks, { size: true, png: true, svg: true }, `${title}: this isn't what the page shows`);
+  assert.deepEqual(checks, { size: true, onPaper: true, png: true, svg: true }, `${title}: this isn't what the page shows`);
 }
