@@ -5,7 +5,7 @@ import ../design/print { Print }
 import ../geometry { Place, Point, nearest, ratio }
 import ./grain { flecks, grain_tile }
 import ./picture { Ink, Layers, Piece, transform }
-import ./sheet { Sheet, sheet_width }
+import ./sheet { Sheet, sheet_width, units_per_mm }
 
 // A stencil is an ink's sheet in plain black, for a press that will add its own grain and slip.
 pub type Edition = print | separation(Ink) | stencil(Ink)
@@ -25,7 +25,7 @@ pub fn svg_file(sheet: Sheet, settings: Print, edition: Edition) -> Text {
   ground = if edition == :print { paper } else { "white" }
   file: Html = """
     <svg xmlns="http://www.w3.org/2000/svg"
-      width="{ratio(width, 10)}mm" height="{ratio(height, 10)}mm"
+      width="{ratio(width, units_per_mm)}mm" height="{ratio(height, units_per_mm)}mm"
       viewBox="0 0 {width} {height}" preserveAspectRatio="none">
     <title>A Heart’s Worth of Feathers</title>
     <defs>{grain_pattern(height)}</defs>

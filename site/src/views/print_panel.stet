@@ -4,7 +4,8 @@ import extra/zoomable { Zoomable }
 import widgets/toasts
 import ../svg_image
 import ../art/picture { Ink }
-import ../art/sheet { Sheet, sheet_width }
+import ../art/png_file { with_resolution }
+import ../art/sheet { Sheet, sheet_width, units_per_mm }
 import ../art/svg_file { Edition, svg_file }
 import ../design/print { Layout, most_pairs }
 import ../geometry { ratio }
@@ -56,10 +57,12 @@ pub view Proof() {
     <img id="proof" alt="{@settings.layout.label}: {@inks.label}"/>
   </Zoomable>
   <p class="caption">
-    "{ratio(sheet_width, 10).to_fixed(0)} × {ratio(@sheet.height, 10).to_fixed(0)} mm. "
+    "{whole_mm(sheet_width)} × {whole_mm(@sheet.height)} mm. "
     {about(@settings.layout)}
   </p>
 }
+
+fn whole_mm(units: Int) -> Text { ratio(units, units_per_mm).to_fixed(0) }
 
 table about(layout: Layout) -> Str {
   :weighing => "Anubis at his scales."
@@ -158,8 +161,8 @@ fn download_svg() {
   Files.download(Files.from_bytes("{@file_name}.svg", "image/svg+xml", @source))
 }
 
-// It has ten pixels to the millimeter. By the time that its turn comes, another sheet may be
-// showing.
+// It has a pixel for each of the sheet's units. By the time that its turn comes, another sheet may
+// be showing.
 action download_png(name: Text, svg: Text, height: Int) {
   queue if running
 
@@ -168,5 +171,5 @@ action download_png(name: Text, svg: Text, height: Int) {
     return
   }
 
-  Files.download(Files.from_bytes(name, "image/png", png))
+  Files.download(Files.from_bytes(name, "image/png", with_resolution(png, 1000 * units_per_mm)))
 }
