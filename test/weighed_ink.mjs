@@ -10,6 +10,13 @@ const found = await inPage(async ({ click, slide, choose, download, imageOf, pix
 
   await click("Hang");
   for (let beam = 2; beam <= 4; beam++) await click("Hang it from a larger beam");
+
+  // Hearts may cross plumes, so these let the great plume come in over the lower beams.
+  for (const beam of [2, 3]) {
+    const answers = document.querySelectorAll(`[aria-label="Beam ${beam}"] button`);
+    [...answers].find((button) => button.textContent.trim() === "Heart").click();
+  }
+
   await slide("Closeness", 100);
   await choose("Print");
   await slide("Overlap", 100);
