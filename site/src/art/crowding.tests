@@ -7,11 +7,11 @@ import ../design/design { Answer, Design, Tier }
 import ../design/extremes { extreme_design }
 import ../design/pattern_book { Sample }
 import ../design/percent { Percent }
-import ../design/print { Print }
-import ../geometry { Point, nearest, ratio }
+import ../design/print { Layout, Print }
+import ../geometry { Place, Point, nearest, ratio }
 import ../helpers { polygons_of }
 import ./ornament { Ornament }
-import ./picture { Part, Piece, fill }
+import ./picture { Part, Piece, fill, placed }
 import ./sheet { Sheet }
 import ./svg_file { svg_file }
 import ./tracing { bounds_of, traced }
@@ -249,4 +249,19 @@ test "a design in which no beam reaches its stop prints as it always did" {
   ornament = Ornament.of(design.tiers)
   expect not stops(ornament).has(true)
   expect crc.crc32(0, printed(ornament, settings: design.print)) == checksum
+}
+
+test "every layout prints the loads as far apart as they hang on the scales" {
+  ornament = Ornament.of(hung([:heart, :twin], 100))
+  on_scales = ornament.mobile().pieces.filter(it => it.ink > 0)
+  for layout in Layout.all {
+    on_paper = Sheet.of(ornament, Print { layout }).stamp.filter(it => it.ink > 0)
+    scale = on_paper[0].place.scale / on_scales[0].place.scale
+    fit = Place { at: on_paper[0].place.at - on_scales[0].place.at * scale, scale }
+    expect on_paper.size == on_scales.size
+    for i, load in placed(on_scales, fit) {
+      expect on_paper[i].place.at.distance(load.place.at) < 1e-6
+      expect on_paper[i].place == Place { ..load.place, at: on_paper[i].place.at }
+    }
+  }
 }
