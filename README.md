@@ -24,17 +24,22 @@ It's written in Stet, whose pages are experimental. It has only been tried in Ch
     slow/seams.sh                     # compares more seams in pixels, in about two minutes
     stet release                      # writes the site to site/dist
 
-## Questions for the owner
+## The owner's rules
 
-- **May two hearts, or two plumes, overlap?** Each is weighed by itself, so both count in full though
-  the paper is inked once. With three twins and every Closeness at 50, that hides 23% of the pink. The
-  pattern book's ornaments hide none. The alternative is to stop Closeness where like inks meet, which
-  would change some saved designs.
-- **Is one saved design enough?** The pattern book replaces it, choosing another form clears that
-  plume's combing and sliders, and taking down a beam drops its answer. Undo brings each back, but only
-  until a reload, or an edit in another tab. The alternatives are a shelf of designs, or saving Undo.
-- **Should a PNG carry its size on paper?** It has ten pixels to the millimeter, but doesn't say so, and
-  has to be scaled to 420 mm when it's printed. The SVG has its size.
+- **Hearts keep off hearts, and plumes off plumes,** in a settled ornament and in each copy of it on a
+  print. A beam shortens with its Closeness until like inks on its two sides are about to meet, and
+  stays there for every higher Closeness. They stop between 0.5 and 1.5 mm apart, in the millimeters
+  of the figures under the scales, even if they would only have grazed past each other.
+- **A beam at its stop says "As close as they'll go."** Its slider keeps the value that was chosen,
+  which takes effect again once there's room. The stop follows every edit, and never changes a heart,
+  a plume or a weight.
+- **Other things may still cross.** A heart may cross a plume, and a fitting anything, so the stand's
+  pink post can fill the gap between two hearts. Repeats overlap by the Overlap slider. Like inks may
+  brush while the scales move, the heart is lifted or the comb is held down.
+- **A PNG is the same size on paper as its SVG.** It records 10,000 pixels to the meter.
+- **Only one design is kept, and Undo doesn't outlast a reload** or an edit in another tab. That's a
+  limit: the pattern book replaces the design, choosing another form clears that plume's combing and
+  sliders, and taking down a beam drops its answer. Only Undo brings those back.
 
 ## Where the brief was open
 
@@ -65,6 +70,12 @@ draw in; that each is hung on its own side, and all at one scale; that a grown p
 and a small drop; and that a twin is a mirror image. For the moment in which a growing heart is under
 about 2 mm², its holes are as fine as the 0.01 mm grid, and their edges may cross.
 
+**The hearts together cover as much paper as they weigh, and so do the plumes.**
+Only tested, for generated ornaments and every choice of answers: that once the scales have settled,
+no paper is inked twice by hearts, or twice by plumes. For generated ornaments, also that a beam is
+only held longer than its Closeness asks when like inks are within 2 mm, and that the stops follow an
+edit. For one crowded ornament, that every layout spaces its loads as the scales do.
+
 **A beam is level exactly when its two sides carry equal ink.**
 Proved: at every moment, a beam's tilt is zero just when its two weights are equal, the heavier side
 is the lower, and each beam's load is the whole of the beam below. Once the heart is down, the scales
@@ -91,6 +102,7 @@ The print on the screen is the SVG file that you download, and the PNG is drawn 
 Only tested, pixel by pixel on the built site, in every layout: that both downloads of the print, each
 ink's sheet and each stencil equal the page's image, when they're asked for straight after a change;
 that the two inks' sheets overprint to make the print; and that a stencil is its ink's sheet in black.
+Each of those PNGs is also read for its size on paper, which has to be its SVG's.
 PNGs are also tried with other changes and requests coming while they're being made. A page test checks
 that the image is shown in the file's proportions.
 
@@ -118,8 +130,9 @@ Under site/src:
 
 - rules/ measures ink, tips the beams and spaces the repeats.
 - design/ has what a person chooses, and makes hearts and plumes from it.
-- art/ hangs those from beams, draws Anubis, lays out sheets and writes the SVG file. The claims in
-  art/weighing.stet tie the scales to the ornament.
+- art/ hangs those from beams, draws Anubis, lays out sheets, writes the SVG file and gives a PNG its
+  size. art/profile.stet finds where a beam stops, and the claims in art/weighing.stet tie the scales
+  to the ornament.
 - studio.stet, scene.stet and combing.stet hold the page's state, and views/ draws it.
 - For tests, coverage.tests measures the paper that a path covers, art/tracing.tests finds where a
   piece's ink lies, and design/extremes.tests makes designs with their sliders at the ends.
