@@ -29,7 +29,8 @@ pub fn rigs_for(
   var rigs = List<Rig>(), pink = Profile.of(heart), blue = Profile.empty()
   for i, tier in tiers {
     pan = 10 + 0.42 * ratio(answers[i].ink, ink_per_square_mm).sqrt()
-    below = rigs.last() else Rig { arm: 0, asked_arm: 0, drop: 0, pan, bounds: in_pan(heart.bounds(), pan) }
+    below = rigs.last()
+      else Rig { arm: 0, asked_arm: 0, drop: 0, pan, bounds: in_pan(heart.bounds(), pan) }
 
     // These two are measured from the height of the pans, which is the same for every beam.
     left = below.bounds.moved(Point(0, -below.drop))
