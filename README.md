@@ -30,16 +30,42 @@ It's written in Stet, whose pages are experimental. It has only been tried in Ch
   print. A beam shortens with its Closeness until like inks on its two sides are about to meet, and
   stays there for every higher Closeness. They stop between 0.5 and 1.5 mm apart, in the millimeters
   of the figures under the scales, even if they would only have grazed past each other.
-- **A beam at its stop says "As close as they'll go."** Its slider keeps the value that was chosen,
+- **A beam at its stop says "As close as they’ll go."** Its slider keeps the value that was chosen,
   which takes effect again once there's room. The stop follows every edit, and never changes a heart,
   a plume or a weight.
-- **Other things may still cross.** A heart may cross a plume, and a fitting anything, so the stand's
-  pink post can fill the gap between two hearts. Repeats overlap by the Overlap slider. Like inks may
-  brush while the scales move, the heart is lifted or the comb is held down.
+- **Other things may still cross.** A heart may cross a plume, and a fitting anything. Repeats overlap
+  by the Overlap slider. Like inks may brush while the scales move, the heart is lifted or the comb is
+  held down.
+- **A thin line of bare paper parts a heart from the stand's pink post.** It's taken from the post.
+- **Sliders show their numbers.**
 - **A PNG is the same size on paper as its SVG.** It records 10,000 pixels to the meter.
 - **Only one design is kept, and Undo doesn't outlast a reload** or an edit in another tab. That's a
   limit: the pattern book replaces the design, choosing another form clears that plume's combing and
   sliders, and taking down a beam drops its answer. Only Undo brings those back.
+
+### On paper
+
+- **The paper** is Picture only, which is 420 mm wide and the default, or A4, A3, Letter or Tabloid,
+  upright or sideways. A page's room is its paper less 15 mm on every side.
+- **The picture is scaled as a whole to a Width.** That's Fit, the most whole millimeters that fit one
+  page's room, or a whole number from 50 to 2000. Anything else is refused. The height keeps its
+  proportion, to the nearest 0.1 mm. Paper changes no weight or shape.
+- **The paper and the Width are saved with the design,** and can be undone. The pattern book leaves
+  them alone, and an older design opens on Picture only.
+- **The picture is cut into the fewest columns and rows that fit the room.** Tiles are equal, and
+  centered on their pages, to within 0.1 mm. Pages are named by row and column: A1, A2, B1.
+- **There are 48 pages at most.** A Width that needs more is held at the widest that doesn't, with a
+  notice. The typed number stays, and takes effect once it can.
+- **Ink and the cream ground run 3 mm past every cut.** A border carries on past its ends, and a wall
+  past all four sides. Outside that, each ink prints crop marks, a cross on each side, the page's name
+  and its own. Marks take no grain and never slip, and no ink comes within 5 mm of a page's edge.
+- **The screen shows one page,** and a map to choose another. If that page ceases to exist, it shows
+  A1. Both downloads give the page that's shown, and "Print all pages" prints every page of the chosen
+  sheet, in reading order and at true size.
+- **Print shows the finest line of any plume in any copy,** rounded down to 0.01 mm. A plume's line is
+  twice its area, divided by the length of its strokes' outlines. Under 0.2 mm there's a warning. On
+  paper a button offers the least Width that ends it, or if the limits rule that out, the warning
+  suggests fewer repeats or beams.
 
 ## Where the brief was open
 
