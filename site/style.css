@@ -105,10 +105,12 @@ h1 .heart { color: #e82492; }
 .slider { display: grid; grid-template-columns: 6.8rem 1fr; align-items: center; }
 .slider span { grid-area: 1 / 1; }
 .slider input { grid-area: 1 / 2; width: 100%; accent-color: var(--violet); }
+.numbered { display: grid; grid-template-columns: minmax(0, 1fr) 2.2rem; align-items: center; }
+.numbered > span { text-align: right; font-variant-numeric: tabular-nums; }
 
 .beam { display: grid; grid-template-columns: 6.8rem 1fr; align-items: center; gap: 0.4rem 0.5rem; padding: 0.55rem 0.75rem; border: 1px solid var(--rule); border-radius: var(--radius); }
 .beam h2 { margin: 0; font: 600 1.15rem var(--font-heading); }
-.beam .slider, .beam p { grid-column: 1 / -1; }
+.beam .numbered, .beam p { grid-column: 1 / -1; }
 .beam legend, .beam p:empty { position: absolute; clip-path: inset(50%); }
 
 /* The print */

@@ -13,23 +13,27 @@ pub view Slider(label: Str, setting: Percent, on.slide: Percent, least: Int = 0,
     studio.end_drag(event)
   }
 
-  <label class="slider">
-    <span>{label}</span>
-    <input
-      type="range"
-      min={least}
-      max={most}
-      value={setting}
-      on.pointerdown={@is_held = studio.begin_drag(event)}
-      on.pointerup={let_go(event)}
-      on.pointercancel={let_go(event)}
-      on.input={if not @is_called_off { on.slide(value) }}
-      on.change={
-        @is_held = false
-        studio.finish()
-      }
-    />
-  </label>
+  <div class="numbered">
+    <label class="slider">
+      <span>{label}</span>
+      <input
+        type="range"
+        min={least}
+        max={most}
+        value={setting}
+        on.pointerdown={@is_held = studio.begin_drag(event)}
+        on.pointerup={let_go(event)}
+        on.pointercancel={let_go(event)}
+        on.input={if not @is_called_off { on.slide(value) }}
+        on.change={
+          @is_held = false
+          studio.finish()
+        }
+      />
+    </label>
+    // A screen reader has this from the slider itself.
+    <span aria-hidden="true">{setting}</span>
+  </div>
 }
 
 // A row of buttons, of which one may be chosen. `on.choose` only hears of a new choice, and what it

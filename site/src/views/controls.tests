@@ -46,3 +46,15 @@ test "once a slider's drag is called off, the rest of it does nothing" {
     tab.click("Undo")
   }
 }
+
+test "every slider shows its number, and follows an edit" {
+  set_time_limit(5m)
+  heart = Heart { size: 20, pattern: :edging }
+  tab = open_with(Design { tiers: [Tier { heart }], print: Print { layout: :border } })
+  tab.click(Step.all[each(0..Step.all.size)].label)
+  labels = tab.texts(css(".slider"))
+  expect labels.size > 0 and labels.size == tab.count(css("input[type=range]"))
+  expect tab.texts(css(".numbered > span")) == labels.map(label => tab.value(label))
+  for label in labels { tab.type(label, "4") }
+  expect tab.texts(css(".numbered > span")) == labels.map(_ => Text("4"))
+}

@@ -47,7 +47,7 @@ view BeamCard(index: Int, tier: Tier) {
       on.slide={studio.preview(it => it.tiers[index].closeness = value)}
     />
     <p role="status">
-      if @is_at_stop { "As close as they'll go." }
+      if @is_at_stop { "As close as they’ll go." }
     </p>
   </div>
 }

@@ -134,7 +134,7 @@ test "the tools edit the heart and the plume that were last picked" (picks: [Pic
   }
 }
 
-const notice = "As close as they'll go."
+const notice = "As close as they’ll go."
 
 fn notices(tab: BrowserTab) -> List<Text> { tab.texts(css(".beam [role=status]")) }
 
