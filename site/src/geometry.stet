@@ -98,6 +98,18 @@ pub fn Place.apply(self, point: Point) -> Point {
   (facing * @scale).turned(@angle) + @at
 }
 
+// The least bounds that hold all of these, once they're placed.
+pub fn Place.apply_to(self, bounds: Bounds) -> Bounds {
+  var placed = Bounds {}.moved(@apply(bounds.center()))
+  for x in [bounds.left, bounds.right] {
+    for y in [bounds.top, bounds.bottom] {
+      placed = placed.joined(Bounds {}.moved(@apply(Point(x, y))))
+    }
+  }
+
+  placed
+}
+
 // The place of a drawing that is itself part of one at `outer`.
 pub fn Place.within(self, outer: Place) -> Place {
   Place {

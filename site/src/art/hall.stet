@@ -8,6 +8,10 @@ import ./picture { Piece, fill, line, placed, xy }
 // The view doesn't close in on a small plume, which would hide that it had drawn in.
 const least_room = Bounds { right: 140 }
 
+// These are for a stand whose stoutness is 1. The post is widest at the floor.
+const post_half_width = 2.6
+const gap_beside_heart = 0.8
+
 pub type Hall {
   pub readonly frame: Bounds,
   floor: F64,
@@ -37,7 +41,21 @@ pub fn Hall.pieces(self, mobile: Mobile) -> List<Piece> {
   // His eyes follow the beam as it dips.
   dip = (mobile.grip.y - @level_grip.y) / @anubis.scale
   figure = anubis.anubis(grip, (0.07 + dip / 110).clamp(-0.06, 0.2))
-  @pavement() + @stand() + placed(figure, @anubis) + mobile.pieces
+  @pavement() + @stand() + @partings(mobile) + placed(figure, @anubis) + mobile.pieces
+}
+
+// A heart would melt into the pink post, so the post gives way to a thin line of bare paper.
+fn Hall.partings(self, mobile: Mobile) -> List<Piece> {
+  reach = (post_half_width + gap_beside_heart) * @stoutness
+  mobile.pieces.filter_map(piece => {
+    if piece.part != :heart { return none }
+    extent = piece.extent()
+    if extent.left < reach and extent.right > -reach {
+      piece.moat(gap_beside_heart * @stoutness)
+    } else {
+      none
+    }
+  })
 }
 
 fn Hall.stand(self) -> List<Piece> {
@@ -46,7 +64,7 @@ fn Hall.stand(self) -> List<Piece> {
     fill(:pink, "M-2.6,-24H2.6C3,-12 9,-6 20,-4V0H-20V-4C-9,-6 -3,-12 -2.6,-24z"),
     line(:blue, 1.2, "M-19,-3.4H19M-3.6,-24H3.6M-3.6,-27H3.6M-3.6,-30H3.6"),
   ]
-  post: List<Piece> = [fill(:pink, "M-1.3,0H1.3L2.6,{height}H-2.6z")]
+  post: List<Piece> = [fill(:pink, "M-1.3,0H1.3L{post_half_width},{height}H-{post_half_width}z")]
   finial = placed(fittings.lotus, Place { at: Point(0, -6), scale: 1.3 })
   placed(post + placed(foot, Place { at: Point(0, height) }) + finial, Place { scale: @stoutness })
 }

@@ -1,5 +1,5 @@
 // A picture is a list of pieces. Each ink is printed from the same list, in order.
-import ../geometry { Place, Point, ratio }
+import ../geometry { Bounds, Place, Point, ratio }
 import ../rules/ink { steps_per_mm }
 import ../rules/load { Drawing }
 
@@ -25,6 +25,7 @@ pub table Paint | of_pink: Tone? | of_blue: Tone? {
   paper         | :bare          | :bare
   pink_alone    | :solid         | :bare
   blue_alone    | :bare          | :solid
+  no_pink       | :bare          | none
 }
 
 pub fn Paint.tone(self, ink: Ink) -> Tone? {
@@ -49,6 +50,8 @@ pub type Piece {
   pub readonly part: Part = :trim,
   // What a heart or a plume weighs.
   pub readonly ink: Int = 0,
+  // Where a heart or a plume lies before it's placed.
+  bounds: Bounds = Bounds {},
 }
   // Hearts are solid pink and plumes are solid blue, and nothing else has any weight.
   claim match @part {
@@ -104,7 +107,16 @@ pub fn weighed(part: Part, drawing: Drawing) -> Piece {
     place: Place { scale: ratio(1, steps_per_mm) },
     part,
     ink: drawing.ink,
+    bounds: drawing.bounds * F64(steps_per_mm),
   }
+}
+
+// Where a heart or a plume lies.
+pub fn Piece.extent(self) -> Bounds { @place.apply_to(@bounds) }
+
+// Clears the pink that's already printed within `gap` of a piece's edges.
+pub fn Piece.moat(self, gap: F64) -> Piece {
+  Piece { path: @path, paint: :no_pink, place: @place, line_width: 2 * gap / @place.scale }
 }
 
 pub fn Piece.named(self, part: Part) -> Piece {

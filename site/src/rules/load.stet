@@ -90,12 +90,12 @@ pub fn Load.path(self) -> Text {
 }
 
 // A load's path data, with the ink that it was weighed at. Only a load can make one.
-pub type Drawing { pub readonly path: Text, pub readonly ink: Int }
+pub type Drawing { pub readonly path: Text, pub readonly ink: Int, pub readonly bounds: Bounds }
 
 pub fn Load.drawing(self) -> Drawing {
   claim result.ink == @marks.sum(covered)
 
-  Drawing { path: @path(), ink: @ink }
+  Drawing { path: @path(), ink: @ink, bounds: @bounds() }
 }
 
 fn add_polygon(edit path: Text, corners: [Corner]) {
