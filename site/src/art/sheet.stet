@@ -9,8 +9,6 @@ import ./hall { Hall }
 import ./ornament { Ornament }
 import ./picture { Piece, disc, fill, line, placed, xy }
 
-pub const units_per_mm = 10
-
 // The long side of A3.
 pub const sheet_width = 4200
 

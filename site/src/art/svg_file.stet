@@ -3,9 +3,10 @@ import markup
 import ../design/percent { between }
 import ../design/print { Print }
 import ../geometry { Place, Point, nearest, ratio }
+import ../rules/tiling { units_per_mm }
 import ./grain { flecks, grain_tile }
 import ./picture { Ink, Layers, Piece, transform }
-import ./sheet { Sheet, sheet_width, units_per_mm }
+import ./sheet { Sheet, sheet_width }
 
 // A stencil is an ink's sheet in plain black, for a press that will add its own grain and slip.
 pub type Edition = print | separation(Ink) | stencil(Ink)

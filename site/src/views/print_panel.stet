@@ -5,10 +5,11 @@ import widgets/toasts
 import ../svg_image
 import ../art/picture { Ink }
 import ../art/png_file { with_resolution }
-import ../art/sheet { Sheet, sheet_width, units_per_mm }
+import ../art/sheet { Sheet, sheet_width }
 import ../art/svg_file { Edition, svg_file }
 import ../design/print { Layout, most_pairs }
 import ../geometry { ratio }
+import ../rules/tiling { units_per_mm }
 import ../scene
 import ../studio
 import ./controls { Choices, Emblem, Slider }

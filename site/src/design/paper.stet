@@ -1,0 +1,32 @@
+// The paper that a print goes on, and how large the picture is there.
+import json { Json }
+import ../rules/tiling { Extent, Width }
+
+// The sides are in tenths of a millimeter.
+pub table Stock | label: Str | short_side: Size | long_side: Size {
+  a4            | "A4"       | 2100             | 2970
+  a3            | "A3"       | 2970             | 4200
+  letter        | "Letter"   | 2159             | 2794
+  tabloid       | "Tabloid"  | 2794             | 4318
+}
+
+Stock is Json
+
+pub data Paper {
+  // With none, the print is the picture only.
+  stock: Stock? = none,
+  is_sideways: Bool = false,
+  // With none, the picture fits one page.
+  width: Width? = none,
+}
+
+Paper is Json
+
+pub fn Paper.extent(self) -> Extent? {
+  stock = try @stock
+  if @is_sideways {
+    Extent { width: stock.long_side, height: stock.short_side }
+  } else {
+    Extent { width: stock.short_side, height: stock.long_side }
+  }
+}
