@@ -2,7 +2,7 @@
 import ../design/design { Design }
 import ../design/extremes { extreme_design }
 import ../design/print { Layout, Print }
-import ../geometry { Place, Point, nearest, ratio }
+import ../geometry { Bounds, Place, Point, nearest, ratio }
 import ./ornament { Ornament }
 import ./picture { Ink, Piece, Tone }
 import ./sheet { Sheet, reach_in_steps, sheet_width }
@@ -98,12 +98,42 @@ fn expect_within_reach(sheet: Sheet, settings: Print) {
   }
 }
 
+// At the least Width, a page's 3 mm of bleed are this much of the sheet.
+const widest_bleed = 4200.0 * 3 / 50
+
+// The pattern carries on through the bleed, since a copy that's left out would put no ink there.
+fn expect_bleed_filled(sheet: Sheet, settings: Print) {
+  rows = Set.of(sheet.places.map(place => nearest(place.at.y))).keys()
+  var periods: List<Point> = [Point(ratio(sheet_width, settings.pairs), 0)]
+  if rows.size > 1 { periods.push(Point(0, 2 * F64(rows[1] - rows[0]))) }
+  stamp = bounds_of(silhouette(sheet.stamp))
+  bleed = Bounds { right: F64(sheet_width), bottom: F64(sheet.height) }.padded(
+    widest_bleed + slip_of(:pink, settings).length()
+  )
+  for shift in periods + periods.map(it => -it) {
+    for place in sheet.places {
+      if sheet.places.any(it => it.at.distance(place.at + shift) < 1) { continue }
+      ink = place.apply_to(stamp).moved(shift)
+      expect ink.right < bleed.left
+        or ink.left > bleed.right
+        or ink.bottom < bleed.top
+        or ink.top > bleed.bottom
+    }
+  }
+
+  if settings.layout == :border {
+    rails = bounds_of(silhouette(sheet.trim))
+    expect rails.left < bleed.left and rails.right > bleed.right
+  }
+}
+
 fn expect_clean_joins(design: Design) {
   ornament = Ornament.of(design.tiers)
   for layout in [Layout.border, :garlands] {
     settings = Print { ..design.print, layout }
     sheet = Sheet.of(ornament, settings)
     expect_within_reach(sheet, settings)
+    expect_bleed_filled(sheet, settings)
     for ink in Ink.all { expect_edges_match(sheet, settings, ink) }
   }
 }

@@ -3,6 +3,7 @@ import math { pi }
 import ../design/print { Pairs, Print }
 import ../geometry { Bounds, Place, Point, nearest, ratio }
 import ../rules/repeats { copies }
+import ../rules/tiling { Extent }
 import ./collar { broad_collar }
 import ./fittings { block_band, lotus }
 import ./hall { Hall }
@@ -19,7 +20,16 @@ claim every pairs: Pairs { sheet_width % (2 * pairs) == 0 }
 pub const reach_in_steps = 2
 
 // The trim is printed once, and the stamp is printed at each of the places.
-pub data Sheet { height: Int, trim: List<Piece> = [], stamp: List<Piece>, places: List<Place> }
+pub data Sheet {
+  height: Int,
+  trim: List<Piece> = [],
+  stamp: List<Piece>,
+  places: List<Place>,
+  // Trim that lies off the sheet, and only shows in a page's bleed.
+  run_on: List<Piece> = [],
+}
+
+pub fn Sheet.extent(self) -> Extent { Extent { width: sheet_width, height: @height } }
 
 pub fn Sheet.of(ornament: Ornament, settings: Print) -> Sheet {
   match settings.layout {
@@ -28,8 +38,11 @@ pub fn Sheet.of(ornament: Ornament, settings: Print) -> Sheet {
       framed(hall.frame.padded(0.03 * hall.frame.width()), hall.pieces(ornament.mobile()))
     }
     :pendant => {
-      pendant = Pendant.of(ornament, width: 1000, cord: 110)
-      framed(Bounds { ..pendant.bounds.padded(70), top: 0 }, pendant.pieces)
+      cord = 110.0
+      pendant = Pendant.of(ornament, width: 1000, cord: cord)
+      sheet = framed(Bounds { ..pendant.bounds.padded(70), top: 0 }, pendant.pieces)
+      above = Place { at: Point(0, -cord) }.within(sheet.places[0])
+      Sheet { ..sheet, run_on: placed(pendant.pieces[..1], above) }
     }
     :border => border(ornament, settings)
     :collar => broad_collar(ornament, settings)

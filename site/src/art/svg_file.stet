@@ -2,9 +2,11 @@
 import markup
 import ../design/percent { between }
 import ../design/print { Print }
-import ../geometry { Place, Point, nearest, ratio }
-import ../rules/tiling { units_per_mm }
+import ../geometry { Bounds, Place, Point, nearest, ratio }
+import ../rules/marks { inked_part }
+import ../rules/tiling { Extent, Page, units_per_mm }
 import ./grain { flecks, grain_tile }
+import ./page_marks { marks_of, rect }
 import ./picture { Ink, Layers, Piece, transform }
 import ./sheet { Sheet, sheet_width }
 
@@ -14,27 +16,87 @@ pub type Edition = print | separation(Ink) | stencil(Ink)
 const paper = "#fdf8ec"
 const grain_tiles_across = 4
 
+fn Edition.inks(self) -> List<Ink> {
+  match self {
+    :print => Ink.all
+    :separation(ink) | :stencil(ink) => [ink]
+  }
+}
+
+fn Edition.color(self, ink: Ink) -> picture.Color {
+  if self is :stencil(_) { picture.black } else { ink.color }
+}
+
+fn Edition.ground(self) -> Str {
+  if self == :print { paper } else { "white" }
+}
+
+fn Edition.adjusted(self, settings: Print) -> Print {
+  if self is :stencil(_) { Print { ..settings, grain: 0, slip: 0 } } else { settings }
+}
+
+// The picture only.
 pub fn svg_file(sheet: Sheet, settings: Print, edition: Edition) -> Text {
-  clean = Print { ..settings, grain: 0, slip: 0 }
-  plates: List<Html> = match edition {
-    :print => Ink.all.map(ink => plate(sheet, settings, ink, ink.color))
-    :separation(ink) => [plate(sheet, settings, ink, ink.color)]
-    :stencil(ink) => [plate(sheet, clean, ink, picture.black)]
+  whole = Bounds { right: F64(sheet_width), bottom: F64(sheet.height) }
+  adjusted = edition.adjusted(settings)
+  layers: List<Html> = edition.inks().map(ink => """
+    <g id="{ink.name}" style="mix-blend-mode:multiply" transform="{slipped(ink, adjusted)}"
+      stroke-linecap="round" stroke-linejoin="round">
+    {plate(sheet, adjusted, ink, edition.color(ink), whole)}
+    </g>
+    """)
+
+  file(sheet, sheet.extent(), edition.ground(), layers)
+}
+
+// One tile of the picture on its page, with its bleed and its marks.
+pub fn page_file(sheet: Sheet, settings: Print, edition: Edition, page: Page) -> Text {
+  // The two scales differ a little, since the picture's height was rounded.
+  scale = Point(ratio(page.picture.width, sheet_width), ratio(page.picture.height, sheet.height))
+  (left, top) = (page.across.inset - page.across.from, page.down.inset - page.down.from)
+  inked = inked_part(page)
+  shown = Bounds {
+    left: F64(inked.left - left) / scale.x,
+    top: F64(inked.top - top) / scale.y,
+    right: F64(inked.right - left) / scale.x,
+    bottom: F64(inked.bottom - top) / scale.y,
   }
 
-  (width, height) = (sheet_width, sheet.height)
-  ground = if edition == :print { paper } else { "white" }
-  file: Html = """
+  part = Sheet { ..sheet, trim: sheet.trim + sheet.run_on }
+  ground: Html = """
+    <clipPath id="bleed">{rect(inked)}</clipPath>
+    <g fill="{edition.ground()}">{rect(inked)}</g>
+    """
+
+  // The slip is inside the clip, so both inks stop at the same line.
+  adjusted = edition.adjusted(settings)
+  layers: List<Html> = edition.inks().map(ink => """
+    <g id="{ink.name}" style="mix-blend-mode:multiply">
+    <g clip-path="url(#bleed)" stroke-linecap="round" stroke-linejoin="round">
+    <g transform="translate({left},{top}) scale({scale.x},{scale.y}) {slipped(ink, adjusted)}">
+    {plate(part, adjusted, ink, edition.color(ink), shown)}
+    </g></g>
+    {marks_of(page, ink, rgb(edition.color(ink)))}
+    </g>
+    """)
+
+  file(sheet, page.paper, "white", [ground] + layers)
+}
+
+// Each ink is a layer that's multiplied onto the ground.
+fn file(sheet: Sheet, size: Extent, ground: Str, layers: List<Html>) -> Text {
+  (width, height) = (size.width, size.height)
+  svg: Html = """
     <svg xmlns="http://www.w3.org/2000/svg"
       width="{ratio(width, units_per_mm)}mm" height="{ratio(height, units_per_mm)}mm"
       viewBox="0 0 {width} {height}" preserveAspectRatio="none">
     <title>A Heart’s Worth of Feathers</title>
-    <defs>{grain_pattern(height)}</defs>
+    <defs>{grain_pattern(sheet.height)}</defs>
     <rect width="{width}" height="{height}" fill="{ground}"/>
-    {plates}
+    {layers}
     </svg>
     """
-  file.xml()
+  svg.xml()
 }
 
 // A whole number of tiles covers the sheet, so even the grain joins from one sheet to the next.
@@ -53,19 +115,17 @@ fn grain_pattern(height: Int) -> Html {
 // How far out of register an ink is printed.
 pub fn slip_of(ink: Ink, settings: Print) -> Point { ink.slip * between(0, 10, settings.slip) }
 
-// One ink's layer, which is multiplied onto the paper.
-fn plate(sheet: Sheet, settings: Print, ink: Ink, color: picture.Color) -> Html {
-  slip = Place { at: slip_of(ink, settings) }
-  stamp = Layers.of(sheet.stamp)
+fn slipped(ink: Ink, settings: Print) -> Text { transform(Place { at: slip_of(ink, settings) }) }
+
+// What one ink prints, before it slips. Its grain covers all that's `shown`.
+fn plate(sheet: Sheet, settings: Print, ink: Ink, color: picture.Color, shown: Bounds) -> Html {
+  (stamp, grained) = (Layers.of(sheet.stamp), shown.padded(20))
   """
-    <g id="{ink.name}" style="mix-blend-mode:multiply" transform="{transform(slip)}"
-      stroke-linecap="round" stroke-linejoin="round">
     {stamped(2 * Int(ink), paths(stamp.fittings, ink, color), sheet.places)}
     {paths(sheet.trim, ink, color)}
     {stamped(2 * Int(ink) + 1, paths(stamp.loads, ink, color), sheet.places)}
-    <rect x="-20" y="-20" width="{sheet_width + 40}" height="{sheet.height + 40}"
+    <rect x="{grained.left}" y="{grained.top}" width="{grained.width()}" height="{grained.height()}"
       fill="url(#grain)" fill-opacity="{between(0, 1, settings.grain)}"/>
-    </g>
     """
 }
 
@@ -80,7 +140,9 @@ fn paths(pieces: [Piece], ink: Ink, color: picture.Color) -> List<Html> {
 
 fn path(piece: Piece, color: picture.Color) -> Html {
   (shape, place) = (piece.path, transform(piece.place))
-  rgb = "rgb({color.red},{color.green},{color.blue})"
-  width = piece.line_width else return "<path d='{shape}' transform='{place}' fill='{rgb}'/>"
-  "<path d='{shape}' transform='{place}' fill='none' stroke='{rgb}' stroke-width='{width}'/>"
+  paint = rgb(color)
+  width = piece.line_width else return "<path d='{shape}' transform='{place}' fill='{paint}'/>"
+  "<path d='{shape}' transform='{place}' fill='none' stroke='{paint}' stroke-width='{width}'/>"
 }
+
+fn rgb(color: picture.Color) -> Text { "rgb({color.red},{color.green},{color.blue})" }

@@ -15,6 +15,11 @@ pub data Extent { width: Size, height: Size }
 // edge of its page.
 pub data Span { from: Int, size: Int, inset: Int }
 
+// It leaves 15 mm before it, and at least as much after.
+pub spec fn is_in_room(span: Span, paper: Int) -> Bool {
+  span.size > 0 and span.inset >= 150 and 2 * span.inset + span.size <= paper
+}
+
 fn fewest_spans(length: Size, paper: Size) -> Size { length.ceil_div(paper - 2 * margin) }
 
 // Cuts one side of the picture, for pages that are `paper` long on that side.
@@ -27,8 +32,8 @@ pub fn spans(length: Size, paper: Size) -> List<Span> {
   claim every i in 1..result.size { result[i].from == result[i - 1].from + result[i - 1].size }
   claim result[result.size - 1].from + result[result.size - 1].size == length
 
-  // Each leaves 15 mm on both sides, and one fewer couldn't.
-  claim every span in result { span.inset >= 150 and span.inset + span.size <= paper - 150 }
+  // Each fits the room, and one fewer couldn't.
+  claim every span in result { is_in_room(span, paper) }
   claim (result.size - 1) * (paper - 300) < length
 
   // They're equal, and centered, to within 0.1 mm.
@@ -77,13 +82,15 @@ fn Job.widest(self, pages: Size, wanted: Size) -> Size {
   width
 }
 
-pub data Tiling {
-  job: Job,
+pub type Tiling {
+  pub readonly job: Job,
   // The Width that has taken effect.
-  width: Size,
-  columns: List<Span>,
-  rows: List<Span>,
+  pub readonly width: Size,
+  pub readonly columns: List<Span>,
+  pub readonly rows: List<Span>,
 }
+  claim every column in @columns { is_in_room(column, @job.paper.width) }
+  claim every row in @rows { is_in_room(row, @job.paper.height) }
 
 // With no typed Width, the picture fits one page.
 pub fn Job.tiled(self, typed: Width?) -> Tiling {
@@ -115,7 +122,14 @@ fn letters(row: Size) -> Text {
 
 pub fn Cell.name(self) -> Text { "{letters(@row)}{@column + 1}" }
 
-pub data Page { key cell: Cell, paper: Extent, picture: Extent, across: Span, down: Span }
+pub type Page {
+  pub readonly cell: Cell,
+  pub readonly paper: Extent,
+  pub readonly picture: Extent,
+  pub readonly across: Span,
+  pub readonly down: Span,
+}
+  claim is_in_room(@across, @paper.width) and is_in_room(@down, @paper.height)
 
 pub fn Tiling.page(self, cell: Cell) -> Page? {
   claim (result is not none) == (cell.row < @rows.size and cell.column < @columns.size)
