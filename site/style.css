@@ -93,10 +93,10 @@ h1 .heart { color: #e82492; }
 
 .choices { display: grid; grid-auto-flow: column; grid-auto-columns: minmax(0, 1fr); grid-template-columns: none; gap: 0.35rem; margin: 0; padding: 0; border: 0; }
 .choices legend { margin-bottom: 0.35rem; padding: 0; }
-.choices legend, .slider span { font-size: 0.72rem; font-weight: 600; letter-spacing: 0.1em; text-transform: uppercase; }
-.choices button { flex-direction: column; gap: 0.15rem; height: auto; padding: 0.35rem 0.1rem; font-size: 0.8rem; color: inherit; background: none; border: 1px solid var(--rule); box-shadow: none; }
-.choices button:hover { background: var(--paper); }
-.choices button[aria-pressed="true"] { background: var(--paper); border-color: var(--violet); box-shadow: inset 0 0 0 1px var(--violet); }
+.choices legend, .slider span, .width label { font-size: 0.72rem; font-weight: 600; letter-spacing: 0.1em; text-transform: uppercase; }
+.choices button, .width button { flex-direction: column; gap: 0.15rem; height: auto; padding: 0.35rem 0.1rem; font-size: 0.8rem; color: inherit; background: none; border: 1px solid var(--rule); box-shadow: none; }
+.choices button:hover, .width button:hover { background: var(--paper); }
+:is(.choices, .width) button[aria-pressed="true"] { background: var(--paper); border-color: var(--violet); box-shadow: inset 0 0 0 1px var(--violet); }
 
 .emblem { width: 2.4rem; height: 2.3rem; overflow: visible; }
 .emblem.quills { fill: none; stroke: var(--blue); stroke-width: 0.11; stroke-linecap: round; }
@@ -117,7 +117,12 @@ h1 .heart { color: #e82492; }
 
 .easel.printing { padding: 1rem 1rem 0; background: #2c1d5c; }
 .easel .zoomable-frame { background: none; border: 0; border-radius: 0; }
-.caption { margin: 0; padding: 0.6rem; text-align: center; font: italic 1.05rem var(--font-heading); color: var(--paper); }
+.easel > footer { padding: 0.6rem; text-align: center; font: italic 1.05rem var(--font-heading); color: var(--paper); }
+.easel > footer p { margin: 0; }
+.notice { color: #ffd98a; }
+
+.width { display: grid; grid-template-columns: 6.8rem minmax(0, 1fr) 4rem; align-items: center; column-gap: 0.35rem; }
+.width p { grid-column: 1 / -1; color: var(--pink-text); }
 
 .swatch { display: flex; margin: 0.2rem; }
 .swatch::before, .swatch::after { width: 1.4rem; height: 1.4rem; border-radius: 50%; mix-blend-mode: multiply; }

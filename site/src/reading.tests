@@ -1,6 +1,6 @@
 // Reads figures and drawings back from the page.
 import json
-import test_tabs { BrowserTab, css, open_blank_tab, open_tab, wait }
+import test_tabs { BrowserTab, TestFile, css, open_blank_tab, open_tab, wait }
 import ./design/design { Design }
 import ./helpers { area_of_path, number }
 
@@ -51,3 +51,30 @@ pub fn is_balanced(tab: BrowserTab) -> Bool {
 pub fn saved_design(tab: BrowserTab) -> Design {
   json.try_decode<Design>(tab.stored(:unsent, "design") else "") else panic("no design is saved")
 }
+
+// A page that shows a fresh heart's print.
+pub fn open_print() -> BrowserTab {
+  tab = open_tab("/")
+  tab.set_frame_rate(1)
+  tab.click("Print")
+  tab
+}
+
+pub fn click_all(tab: BrowserTab, labels: [Str]) {
+  for label in labels { tab.click(label) }
+}
+
+pub fn enter_width(tab: BrowserTab, text: Str) {
+  tab.type("Width", text)
+  tab.press("enter")
+}
+
+pub fn download(tab: BrowserTab) -> TestFile {
+  tab.click("Download SVG")
+  tab.downloads().last() else panic("nothing was downloaded")
+}
+
+pub fn caption(tab: BrowserTab) -> Text { tab.texts(css(".caption"))[0] }
+
+// What's said under the caption.
+pub fn notices(tab: BrowserTab) -> List<Text> { tab.texts(css(".easel .notice")).filter(it => it != "") }

@@ -4,6 +4,7 @@ import ../rules/ink { Mark }
 import ../rules/load { sized_for }
 import ./barbs { strokes_of }
 import ./heart { Heart }
+import ./paper { Paper }
 import ./percent { Percent }
 import ./plume { Form, Plume }
 import ./print { Print }
@@ -40,7 +41,7 @@ pub fn Tier.marks(self, ink: Int) -> List<Mark> {
 }
 
 // The first tier weighs its heart against its plume, and each hangs from the next.
-pub data Design { tiers: List<Tier> = [Tier {}], print: Print = Print {} }
+pub data Design { tiers: List<Tier> = [Tier {}], print: Print = Print {}, paper: Paper = Paper {} }
   where 1 <= tiers.size <= most_beams and tiers[0].answer == :plume
 
 Design is Json

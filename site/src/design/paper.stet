@@ -30,3 +30,23 @@ pub fn Paper.extent(self) -> Extent? {
     Extent { width: stock.short_side, height: stock.long_side }
   }
 }
+
+// The page writes a large number with a comma, so one may be typed that way.
+pub fn parse_width(text: Str) -> Width? {
+  typed = text.trim()
+  number = try typed.replace(",", "").parse_digits(10)
+  if typed.has(',') and typed != number.with_commas() { return none }
+  Width.of(number)
+}
+
+test parse_width {
+  "50"     => 50
+  " 2000 " => 2000
+  "1,469"  => 1469
+  "49"     => none
+  "2001"   => none
+  "600.5"  => none
+  "60,5"   => none
+  "-600"   => none
+  ""       => none
+}

@@ -5,14 +5,15 @@ import widgets/toasts
 import ../svg_image
 import ../art/picture { Ink }
 import ../art/png_file { with_resolution }
-import ../art/sheet { Sheet, sheet_width }
-import ../art/svg_file { Edition, svg_file }
+import ../art/sheet { sheet_width }
+import ../art/svg_file { Edition, page_file, svg_file }
 import ../design/print { Layout, most_pairs }
 import ../geometry { ratio }
-import ../rules/tiling { units_per_mm }
-import ../scene
+import ../printing
+import ../rules/tiling { Extent, most_pages, units_per_mm }
 import ../studio
 import ./controls { Choices, Emblem, Slider }
+import ./paper_panel { PaperPanel }
 
 table Inks | label: Str   | alone: Ink? {
   both     | "Both inks"  | none
@@ -23,22 +24,27 @@ table Inks | label: Str   | alone: Ink? {
 var inks = Inks.both
 var is_stencil = false
 
-live settings = studio.design.print
-live sheet = Sheet.of(scene.weighing.ornament, @settings)
+live settings = printing.settings
 
 live edition: Edition = match @inks.alone {
   none => :print
   some(ink) => if @is_stencil { :stencil(ink) } else { :separation(ink) }
 }
 
-live file_name = "feathers-{@settings.layout.name}" + match @edition {
+live sheet_name = "feathers-{@settings.layout.name}" + match @edition {
   :print => ""
   :separation(ink) => "-{ink.name}"
   :stencil(ink) => "-{ink.name}-stencil"
 }
 
+live file_name =
+  @sheet_name + (if printing.page is some(page) { "-{page.cell.name()}" } else { "" })
+
 // The file that's on the screen, which is also the one that's downloaded.
-live source = svg_file(@sheet, @settings, @edition)
+live source = match printing.page {
+  some(page) => page_file(printing.sheet, @settings, @edition, page)
+  none => svg_file(printing.sheet, @settings, @edition)
+}
 
 var address: ObjectUrl? = none
 
@@ -54,13 +60,35 @@ pub view Proof() {
     @address = new_address
   }
 
-  <Zoomable label="The print" fills={true} key={@settings.layout}>
-    <img id="proof" alt="{@settings.layout.label}: {@inks.label}"/>
+  on_page = if printing.page is some(page) { ", page {page.cell.name()}" } else { "" }
+
+  <Zoomable label="The print" fills={true} key={(@settings.layout, printing.paper.extent())}>
+    <img id="proof" alt="{@settings.layout.label}: {@inks.label}{on_page}"/>
   </Zoomable>
-  <p class="caption">
-    "{whole_mm(sheet_width)} × {whole_mm(@sheet.height)} mm. "
-    {about(@settings.layout)}
-  </p>
+  <footer>
+    <p class="caption">{caption()}</p>
+    <p class="notice" role="status">
+      if printing.tiling is some(tiling)
+          and printing.paper.width is some(typed)
+          and tiling.width < typed {
+        "Held at {tiling.width.with_commas()} mm, since any wider would need more than {most_pages} pages."
+      }
+    </p>
+  </footer>
+}
+
+fn caption() -> Text {
+  (some(tiling), some(stock)) = (printing.tiling, printing.paper.stock)
+    else return "{whole_mm(sheet_width)} × {whole_mm(printing.sheet.height)} mm. {about(@settings.layout)}"
+
+  size = "{exact_mm(tiling.picture().width)} × {exact_mm(tiling.picture().height)} mm"
+  way = if printing.paper.is_sideways { "sideways" } else { "upright" }
+  "{size} on {stock.label} {way}, {tiling.pages().size.with_noun("page", "pages")}."
+}
+
+fn exact_mm(units: Int) -> Text {
+  (whole, tenths) = (units / units_per_mm, units % units_per_mm)
+  whole.with_commas() + (if tenths == 0 { "" } else { ".{tenths}" })
 }
 
 fn whole_mm(units: Int) -> Text { ratio(units, units_per_mm).to_fixed(0) }
@@ -129,6 +157,7 @@ pub view PrintPanel() {
       on.slide={studio.preview(it => it.print.slip = value)}
     />
   }
+  <PaperPanel/>
   <Export/>
 }
 
@@ -151,7 +180,11 @@ view Export() {
     </button>
     <button
       aria-busy={download_png.running}
-      on.click={download_png("{@file_name}.png", @source, @sheet.height)}
+      on.click={download_png(
+        "{@file_name}.png",
+        @source,
+        printing.page?.paper else printing.sheet.extent(),
+      )}
     >
       <Icon name={icons.download}/>"Download PNG"
     </button>
@@ -164,10 +197,10 @@ fn download_svg() {
 
 // It has a pixel for each of the sheet's units. By the time that its turn comes, another sheet may
 // be showing.
-action download_png(name: Text, svg: Text, height: Int) {
+action download_png(name: Text, svg: Text, size: Extent) {
   queue if running
 
-  png = await svg_image.png_of(svg, sheet_width, height) catch _ {
+  png = await svg_image.png_of(svg, size.width, size.height) catch _ {
     toasts.show("This browser couldn’t make the PNG. The SVG has the same picture.", kind: :error)
     return
   }

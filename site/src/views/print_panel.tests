@@ -1,17 +1,12 @@
-import test_tabs { BrowserTab, TestFile, becomes_true, css, open_tab }
+import test_tabs { becomes_true, css, open_tab }
 import ../design/print { Layout, Print }
 import ../helpers { number }
-import ../reading { open_settled, path_of, saved_design, settle }
+import ../reading { download, open_settled, path_of, saved_design, settle }
 
 with test_tabs
 
 const pink = "rgb(255,72,176)"
 const blue = "rgb(56,102,228)"
-
-fn download(tab: BrowserTab) -> TestFile {
-  tab.click("Download SVG")
-  tab.downloads().last() else panic("nothing was downloaded")
-}
 
 test "the print has the heart and the plume from the scales, and each ink's sheet has its own" {
   tab = open_settled()

@@ -1,6 +1,7 @@
 import icons { Icon }
 import widgets/menus { Menu, MenuItem }
 import widgets/shortcuts { Command }
+import ../design/design { Design }
 import ../design/pattern_book { Sample }
 import ../studio
 
@@ -25,7 +26,11 @@ pub view Toolbar() {
     <Menu class="ghost">
       view label() { <Icon name={icons.book_open}/>"Pattern book" }
       for sample in Sample.all {
-        <MenuItem on.click={studio.change(it => it = sample.design())}>{sample.label}</MenuItem>
+        <MenuItem
+          on.click={studio.change(it => it = Design { ..sample.design(), paper: it.paper })}
+        >
+          {sample.label}
+        </MenuItem>
       }
     </Menu>
     <button class="ghost" disabled={not studio.can_undo} on.click={studio.undo()}>
