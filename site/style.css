@@ -94,7 +94,7 @@ h1 .heart { color: #e82492; }
 .choices { display: grid; grid-auto-flow: column; grid-auto-columns: minmax(0, 1fr); grid-template-columns: none; gap: 0.35rem; margin: 0; padding: 0; border: 0; }
 .choices legend { margin-bottom: 0.35rem; padding: 0; }
 .choices legend, .slider span, .width label { font-size: 0.72rem; font-weight: 600; letter-spacing: 0.1em; text-transform: uppercase; }
-.choices button, .width button { flex-direction: column; gap: 0.15rem; height: auto; padding: 0.35rem 0.1rem; font-size: 0.8rem; color: inherit; background: none; border: 1px solid var(--rule); box-shadow: none; }
+.choices button, .width button { flex-direction: column; white-space: normal; gap: 0.15rem; height: auto; padding: 0.35rem 0.1rem; font-size: 0.8rem; color: inherit; background: none; border: 1px solid var(--rule); box-shadow: none; }
 .choices button:hover, .width button:hover { background: var(--paper); }
 :is(.choices, .width) button[aria-pressed="true"] { background: var(--paper); border-color: var(--violet); box-shadow: inset 0 0 0 1px var(--violet); }
 
@@ -117,9 +117,20 @@ h1 .heart { color: #e82492; }
 
 .easel.printing { padding: 1rem 1rem 0; background: #2c1d5c; }
 .easel .zoomable-frame { background: none; border: 0; border-radius: 0; }
-.easel > footer { padding: 0.6rem; text-align: center; font: italic 1.05rem var(--font-heading); color: var(--paper); }
+.easel:has(.map) { grid-template-columns: minmax(0, 1fr) auto; column-gap: 1rem; }
+.easel > footer { grid-column: 1 / -1; padding: 0.6rem; text-align: center; font: italic 1.05rem var(--font-heading); color: var(--paper); }
 .easel > footer p { margin: 0; }
 .notice { color: #ffd98a; }
+
+/* A thin border's map is stretched, so that its pages can still be pressed. */
+.map { --room: 12rem; position: relative; align-self: start; display: grid; grid-template-columns: repeat(var(--columns), minmax(0, 1fr)); grid-auto-rows: minmax(0, 1fr); width: calc(var(--room) * min(1, 1.4 * var(--shape))); height: clamp(2.5rem, var(--room) / var(--shape), 1.4 * var(--room)); background: var(--paper); }
+.map img { position: absolute; width: 100%; height: 100%; }
+.map button { position: relative; container-type: inline-size; height: auto; min-height: 0; padding: 0; color: inherit; background: #fdf8ec66; border: 0; border-radius: 0; box-shadow: inset 0 0 0 0.5px var(--violet); }
+.map button:hover { background: none; }
+.map button[aria-pressed="true"] { z-index: 1; background: none; box-shadow: inset 0 0 0 2px var(--violet), 0 0 0 2px #ffd98a; }
+.map button:focus-visible { outline-color: white; }
+.map span { padding: 0 0.15em; font-size: min(0.8rem, 50cqw); line-height: 1.2; background: var(--paper); border-radius: 2px; }
+.map [aria-pressed="true"] span { color: var(--paper); background: var(--violet); }
 
 .width { display: grid; grid-template-columns: 6.8rem minmax(0, 1fr) 4rem; align-items: center; column-gap: 0.35rem; }
 .width p { grid-column: 1 / -1; color: var(--pink-text); }
@@ -147,6 +158,9 @@ h1 .heart { color: #e82492; }
 
   .easel { flex: none; grid-template-rows: min(74vw, 36dvh) auto; }
   .easel.printing { padding: 0.5rem 0.5rem 0; }
+  .easel:has(.map) { column-gap: 0.5rem; }
+  .easel > footer { font-size: 0.9rem; }
+  .map { --room: clamp(5rem, 1.2rem * max(var(--columns), var(--rows)), 9.5rem); }
   .lifter { top: 0.4rem; right: 0.4rem; min-height: 1.8rem; padding: 0 0.6rem; font-size: 0.75rem; }
 
   .ledger { padding: 0 0.4rem 0.5rem; }

@@ -12,4 +12,16 @@ pub live sheet = Sheet.of(scene.weighing.ornament, @settings)
 pub live tiling: Tiling? =
   @paper.extent().map(extent => Job { shape: @sheet.extent(), paper: extent }.tiled(@paper.width))
 
-pub live page: Page? = @tiling?.page(Cell {})
+pub live page: Page? = @tiling?.page(if @is_chosen_gone { Cell {} } else { @chosen })
+
+var chosen = Cell {}
+live is_chosen_gone = @chosen != Cell {} and @tiling?.page(@chosen) is none
+
+pub fn choose(cell: Cell) { @chosen = cell }
+
+// The scales hear of a design a moment after it changes, and until then the sheet is half of each.
+task return_to_first_page {
+  run while @is_chosen_gone and scene.weighing.ornament.tiers == studio.design.tiers
+
+  @chosen = Cell {}
+}

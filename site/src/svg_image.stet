@@ -2,9 +2,31 @@
 import browser
 
 // Stet makes this an opt-out, since an SVG from outside could hold a script. The files that come
-// here are written by art/svg_file from a design, which has no text in it.
-pub fn address_of(svg: Str) -> ObjectUrl {
+// here are written by art/svg_file from a design, whose only text is a page's marks.
+fn address_of(svg: Str) -> ObjectUrl {
   URL.any_create_object_url(Blob([svg], type: "image/svg+xml"))
+}
+
+// The file that was last given to each image, by its id.
+var addresses = Map<Text, ObjectUrl>()
+
+fn show(id: Str, svg: Str) {
+  image = document.get_element_by_id(id)?.as<HTMLImageElement>() else panic("the image is drawn")
+  if @addresses.get(id) is some(old_address) { URL.revoke_object_url(old_address) }
+  address = address_of(svg)
+  image.src = address
+  @addresses[id] = address
+}
+
+pub view SvgImage(id: Literal, svg: Text, description: Str) {
+  task follow {
+    restart on svg
+
+    await next_draw()
+    show(id, svg)
+  }
+
+  <img id={id} alt={description}/>
 }
 
 // An SVG file as a PNG of this many pixels. It has an image of its own, since the one on the page

@@ -1,8 +1,7 @@
-import browser
 import icons { Icon }
 import extra/zoomable { Zoomable }
 import widgets/toasts
-import ../svg_image
+import ../svg_image { SvgImage }
 import ../art/picture { Ink }
 import ../art/png_file { with_resolution }
 import ../art/sheet { sheet_width }
@@ -13,6 +12,7 @@ import ../printing
 import ../rules/tiling { Extent, most_pages, units_per_mm }
 import ../studio
 import ./controls { Choices, Emblem, Slider }
+import ./page_map { PageMap }
 import ./paper_panel { PaperPanel }
 
 table Inks | label: Str   | alone: Ink? {
@@ -46,25 +46,13 @@ live source = match printing.page {
   none => svg_file(printing.sheet, @settings, @edition)
 }
 
-var address: ObjectUrl? = none
-
 pub view Proof() {
-  task show {
-    restart on @source
-
-    await next_draw()
-    image = document.element("img#proof")
-    if @address is some(old_address) { URL.revoke_object_url(old_address) }
-    new_address = svg_image.address_of(@source)
-    image.src = new_address
-    @address = new_address
-  }
-
   on_page = if printing.page is some(page) { ", page {page.cell.name()}" } else { "" }
 
   <Zoomable label="The print" fills={true} key={(@settings.layout, printing.paper.extent())}>
-    <img id="proof" alt="{@settings.layout.label}: {@inks.label}{on_page}"/>
+    <SvgImage id="proof" svg={@source} description="{@settings.layout.label}: {@inks.label}{on_page}"/>
   </Zoomable>
+  if printing.tiling is some(tiling) and printing.page is some(page) { <PageMap tiling={tiling} shown={page.cell}/> }
   <footer>
     <p class="caption">{caption()}</p>
     <p class="notice" role="status">

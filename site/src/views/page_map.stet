@@ -1,0 +1,46 @@
+import ../art/svg_file { svg_file }
+import ../design/print { Print }
+import ../geometry { nearest, ratio }
+import ../printing
+import ../rules/tiling { Cell, Tiling }
+import ../svg_image { SvgImage }
+import ./heart_panel { arrow_of }
+
+// The whole picture, with a button over each of its tiles.
+pub view PageMap(tiling: Tiling, shown: Cell) {
+  // It's too small to show grain or slip, so their sliders needn't redraw it.
+  live source = svg_file(printing.sheet, Print { grain: 0, slip: 0 }, :print)
+
+  fn press(event: KeyEvent) {
+    arrow = arrow_of(event) else return
+    event.prevent_default()
+    row = Size.of(shown.row + nearest(arrow.y)) else return
+    column = Size.of(shown.column + nearest(arrow.x)) else return
+    next = tiling.page(Cell { row, column }) else return
+    printing.choose(next.cell)
+    Window.focus("page-{next.cell.name()}")
+  }
+
+  <div
+    class="map"
+    role="group"
+    aria-label="Pages"
+    style.--shape={ratio(tiling.picture().width, tiling.picture().height)}
+    style.--columns={tiling.columns.size}
+    style.--rows={tiling.rows.size}
+    on.keydown={press(event)}
+  >
+    <SvgImage id="map" svg={@source} description=""/>
+    for page in tiling.pages() key page.cell.name() {
+      <button
+        id="page-{page.cell.name()}"
+        aria-label="Page {page.cell.name()}"
+        aria-pressed={page.cell == shown}
+        tabindex={if page.cell == shown { 0 } else { -1 }}
+        on.click={printing.choose(page.cell)}
+      >
+        <span>{page.cell.name()}</span>
+      </button>
+    }
+  </div>
+}

@@ -1,0 +1,81 @@
+import test_tabs { BrowserTab, becomes_true, css }
+import ../reading { click_all, download, enter_width, open_print }
+
+with test_tabs
+
+fn open_six_pages() -> BrowserTab {
+  tab = open_print()
+  click_all(tab, ["A3", "Sideways"])
+  enter_width(tab, "600")
+  tab
+}
+
+// The map, the picture and the download all have to agree.
+fn expect_shown(tab: BrowserTab, name: Str) {
+  expect tab.texts(css(".map [aria-pressed=true]")) == [name]
+  expect tab.attribute(css("#proof"), "alt") == "Garlands: Both inks, page {name}"
+  file = download(tab)
+  expect file.name == "feathers-garlands-{name}.svg" and file.text().contains(">{name}<")
+}
+
+test "the map has every page, and a click shows one" {
+  tab = open_six_pages()
+  expect tab.texts(css(".map button")) == ["A1", "A2", "B1", "B2", "C1", "C2"]
+  expect_shown(tab, "A1")
+  tab.click("Page B2")
+  expect_shown(tab, "B2")
+  click_all(tab, ["Pink sheet", "Plain black, to make a stencil"])
+  expect download(tab).name == "feathers-garlands-pink-stencil-B2.svg"
+}
+
+test "the arrow keys move over the map, and stop at its edges" {
+  tab = open_six_pages()
+  tab.focus("Page A1")
+  for (key, name) in [
+    ("up", "A1"), ("left", "A1"), ("down", "B1"), ("right", "B2"), ("right", "B2"), ("down", "C2"),
+    ("down", "C2"), ("left", "C1"), ("up", "B1"),
+  ] {
+    tab.press(key)
+    expect tab.is_focused("Page {name}") and tab.texts(css(".map [aria-pressed=true]")) == [name]
+  }
+
+  expect_shown(tab, "B1")
+}
+
+test "when the chosen page ceases to exist A1 is shown, and stays" {
+  tab = open_six_pages()
+  tab.click("Page C2")
+  click_all(tab, ["Shape", "Print"])
+  expect_shown(tab, "C2")
+  tab.click(each("Fit", "Border", "Picture only"))
+  expect tab.texts(css(".map [aria-pressed=true]")).all(name => name == "A1")
+  tab.click("Undo")
+  expect_shown(tab, "A1")
+}
+
+test "a page that the next design also has stays chosen" {
+  tab = open_six_pages()
+  click_all(tab, ["Pattern book", "The long procession", "Collar", "Page C2"])
+
+  // The procession's own garlands would have only two rows.
+  click_all(tab, ["Pattern book", "A fresh heart"])
+  expect_shown(tab, "C2")
+}
+
+test "the largest map fits beside a whole page, on a phone too" {
+  set_time_limit(5m)
+  tab = open_print()
+  tab.resize(each(360, 1400), 740)
+  click_all(tab, ["A4", each("Garlands", "Border")])
+  enter_width(tab, "2000")
+  expect not tab.overflows_horizontally(css("html, [role=tabpanel], .choices button"))
+  expect becomes_true(
+    20s,
+    () => tab.is_visible(css("#proof")) and tab.bounding_box(css("#proof")).width > 50,
+  )
+  (page, frame) = (tab.bounding_box(css("#proof")), tab.bounding_box(css(".zoomable-frame")))
+  expect (page.height - page.width * 297 / 210).abs() < 1
+  expect page.width < frame.width + 1 and page.height < frame.height + 1
+  expect not page.overlaps(tab.bounding_box(css(".map")))
+  expect tab.bounding_boxes(css(".map button")).all(it => it.width > 12 and it.height > 12)
+}
