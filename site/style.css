@@ -121,6 +121,8 @@ h1 .heart { color: #e82492; }
 .easel > footer { grid-column: 1 / -1; padding: 0.6rem; text-align: center; font: italic 1.05rem var(--font-heading); color: var(--paper); }
 .easel > footer p { margin: 0; }
 .notice { color: #ffd98a; }
+.fine-line { display: flex; flex-wrap: wrap; justify-content: center; align-items: baseline; gap: 0.2rem 0.5rem; margin-top: 0.2rem; }
+.fine-line button { font-family: var(--font-sans); font-style: normal; color: #2c1d5c; background: #ffd98a; }
 
 /* A thin border's map is stretched, so that its pages can still be pressed. */
 .map { --room: 12rem; position: relative; align-self: start; display: grid; grid-template-columns: repeat(var(--columns), minmax(0, 1fr)); grid-auto-rows: minmax(0, 1fr); width: calc(var(--room) * min(1, 1.4 * var(--shape))); height: clamp(2.5rem, var(--room) / var(--shape), 1.4 * var(--room)); background: var(--paper); }

@@ -6,7 +6,8 @@ import ./studio
 
 pub live settings = studio.design.print
 pub live paper = studio.design.paper
-pub live sheet = Sheet.of(scene.weighing.ornament, @settings)
+pub live ornament = scene.weighing.ornament
+pub live sheet = Sheet.of(@ornament, @settings)
 
 // These two are none on Picture only.
 pub live tiling: Tiling? =
@@ -21,7 +22,7 @@ pub fn choose(cell: Cell) { @chosen = cell }
 
 // The scales hear of a design a moment after it changes, and until then the sheet is half of each.
 task return_to_first_page {
-  run while @is_chosen_gone and scene.weighing.ornament.tiers == studio.design.tiers
+  run while @is_chosen_gone and @ornament.tiers == studio.design.tiers
 
   @chosen = Cell {}
 }

@@ -75,5 +75,15 @@ pub fn Ornament.mobile(self) -> Mobile {
   hang(@heart.drawing(), @beams)
 }
 
+// In steps of the grid. A twin's plumes are those that it mirrors.
+pub fn Ornament.finest_line(self) -> F64 {
+  var finest = F64.infinity()
+  for i, tier in @tiers {
+    if tier.answer == :plume { finest = min(finest, @answers[i].line()) }
+  }
+
+  finest
+}
+
 pub fn Ornament.rigs(self) -> List<Rig> { @beams.map(beam => beam.rig) }
 pub fn Ornament.bounds(self) -> Bounds { @beams[@beams.size - 1].rig.bounds }

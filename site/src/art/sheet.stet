@@ -3,7 +3,7 @@ import math { pi }
 import ../design/print { Pairs, Print }
 import ../geometry { Bounds, Place, Point, nearest, ratio }
 import ../rules/repeats { copies }
-import ../rules/tiling { Extent }
+import ../rules/tiling { Extent, units_per_mm }
 import ./collar { broad_collar }
 import ./fittings { block_band, lotus }
 import ./hall { Hall }
@@ -48,6 +48,13 @@ pub fn Sheet.of(ornament: Ornament, settings: Print) -> Sheet {
     :collar => broad_collar(ornament, settings)
     :garlands => garlands(ornament, settings)
   }
+}
+
+// The finest line of any plume in any copy, in nanometers. A stamp's loads are all at one scale.
+pub fn finest_line(ornament: Ornament, sheet: Sheet) -> Size {
+  plume = sheet.stamp.first_where(it => it.part == :plume) else panic("every ornament has a plume")
+  smallest = sheet.places.map(place => place.scale).min() else panic("every sheet has a copy")
+  nearest(ornament.finest_line() * plume.place.scale * smallest / F64(units_per_mm) * 1e6)
 }
 
 // A sheet that shows just what's in the frame.

@@ -1,9 +1,10 @@
 import ../design/design { Design, Tier }
 import ../design/print { Layout, Pairs }
 import ../design/extremes { extreme_design }
+import ../helpers { signed_area }
 import ./picture { Ink }
 import ./svg_file { slip_of }
-import ./tracing { bounds_of, silhouette }
+import ./tracing { bounds_of, silhouette, traced }
 
 // The stamps that would put ink near this point, each as it's placed relative to the point.
 fn stamps_near(sheet: Sheet, point: Point, reach: Point) -> List<(Int, Int, Bool)> {
@@ -78,4 +79,25 @@ test "nothing is cut off at an edge that doesn't join another sheet" (design: De
 test "nor with the sliders at their ends" (seed: u64) {
   set_time_limit(10m)
   expect_nothing_cut_off(extreme_design(seed))
+}
+
+// A plume's line in millimeters, by the ticket's words, from its path where it's printed.
+fn plain_line(plume: Piece) -> F64 {
+  outlines = traced(plume)
+  var length = 0.0
+  for outline in outlines {
+    for i in 1..outline.size { length += outline[i].distance(outline[i - 1]) }
+  }
+
+  2 * outlines.sum(signed_area).abs() / length / 10
+}
+
+test "the finest line is that of the finest plume in the smallest copy" (design: Design) {
+  set_time_limit(10m)
+  ornament = Ornament.of(design.tiers)
+  sheet = Sheet.of(ornament, design.print)
+  sizes = Map.of(sheet.places, place => (nearest(1e9 * place.scale), place)).values()
+  plumes = sizes.flat_map(place => placed(sheet.stamp.filter(it => it.part == :plume), place))
+  finest = plumes.map(plain_line).min() else panic("there's a plume")
+  expect (F64(finest_line(ornament, sheet)) - 1e6 * finest).abs() < 1
 }

@@ -76,6 +76,21 @@ pub fn Load.bounds(self) -> Bounds {
   in_steps / F64(steps_per_mm)
 }
 
+// A plume's line, in steps of the grid, is twice its area over the length of its outlines. Ink is
+// counted in half squares, so it's already twice the area.
+pub fn Load.line(self) -> F64 { F64(@ink) / @marks.sum(mark => length_around(mark.outline)) }
+
+fn length_around(corners: [Corner]) -> F64 {
+  var from = corners.last() else return 0
+  var length = 0.0
+  for to in corners {
+    length += Point(F64(to.x - from.x), F64(to.y - from.y)).length()
+    from = to
+  }
+
+  length
+}
+
 // SVG path data in steps of the grid, so the corners that are drawn are the ones that were weighed.
 pub fn Load.path(self) -> Text {
   var path = ""

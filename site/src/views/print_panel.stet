@@ -12,6 +12,7 @@ import ../printing
 import ../rules/tiling { Extent, most_pages, units_per_mm }
 import ../studio
 import ./controls { Choices, Emblem, Slider }
+import ./fine_line { FineLine }
 import ./page_map { PageMap }
 import ./paper_panel { PaperPanel }
 
@@ -62,6 +63,7 @@ pub view Proof() {
         "Held at {tiling.width.with_commas()} mm, since any wider would need more than {most_pages} pages."
       }
     </p>
+    <FineLine/>
   </footer>
 }
 
