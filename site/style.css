@@ -182,3 +182,38 @@ h1 .heart { color: #e82492; }
 @media (max-width: 52rem) and (orientation: landscape) {
   .easel { grid-template-rows: 70dvh auto; }
 }
+
+/* Print all pages. The sizes are those of design/paper.stet. */
+
+@page a4 { size: 210mm 297mm; margin: 0; }
+@page a4-sideways { size: 297mm 210mm; margin: 0; }
+@page a3 { size: 297mm 420mm; margin: 0; }
+@page a3-sideways { size: 420mm 297mm; margin: 0; }
+@page letter { size: 215.9mm 279.4mm; margin: 0; }
+@page letter-sideways { size: 279.4mm 215.9mm; margin: 0; }
+@page tabloid { size: 279.4mm 431.8mm; margin: 0; }
+@page tabloid-sideways { size: 431.8mm 279.4mm; margin: 0; }
+
+.printout.a4 { page: a4; }
+.printout.a4.sideways { page: a4-sideways; }
+.printout.a3 { page: a3; }
+.printout.a3.sideways { page: a3-sideways; }
+.printout.letter { page: letter; }
+.printout.letter.sideways { page: letter-sideways; }
+.printout.tabloid { page: tabloid; }
+.printout.tabloid.sideways { page: tabloid-sideways; }
+
+.printout { display: none; }
+
+@media print {
+  :root:has(.printout), body:has(.printout), .studio:has(.printout) { display: block; height: auto; min-height: 0; padding: 0; background: none; }
+  body:has(.printout) > :not(.studio), .studio:has(.printout) > :not(.printout) { display: none; }
+  .printout { display: block; }
+
+  /* A browser rounds its page's size. Without the clip, a sliver of margin would shrink a page, or add a blank one. */
+  .printout > div { height: 100vh; overflow: clip; contain: strict; break-inside: avoid; }
+  .printout > div + div { break-before: page; }
+
+  /* An image's size is rounded to whole pixels too. So it has one for each 0.1 mm, and is scaled to true size. */
+  .printout img { display: block; max-width: none; transform-origin: 0 0; scale: calc(96 / 254); }
+}

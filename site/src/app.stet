@@ -3,6 +3,7 @@ import widgets/toasts { ToastList }
 import ./scene
 import ./views/ledger { Ledger }
 import ./views/print_panel { Proof }
+import ./views/printout { Printout }
 import ./views/stage { Stage }
 import ./views/toolbar { Toolbar }
 import ./views/tools { Tools }
@@ -33,6 +34,7 @@ view Page() {
       <Tools/>
     </main>
     <ToastList/>
+    <Printout/>
   </div>
 }
 

@@ -77,4 +77,6 @@ pub fn download(tab: BrowserTab) -> TestFile {
 pub fn caption(tab: BrowserTab) -> Text { tab.texts(css(".caption"))[0] }
 
 // What's said under the caption.
-pub fn notices(tab: BrowserTab) -> List<Text> { tab.texts(css(".easel .notice")).filter(it => it != "") }
+pub fn notices(tab: BrowserTab) -> List<Text> {
+  tab.texts(css(".easel .notice")).filter(it => it != "")
+}

@@ -45,19 +45,28 @@ export function inPage(run, argument) {
   return onOneDevice((visit) => visit(run, argument));
 }
 
+// Gives `use` a function like inPage whose calls share one tab, and one that sends it a DevTools command.
+export function inOneTab(use) {
+  return withServer((scratch, server) => open(scratch, server, use));
+}
+
 // Gives `use` a function like inPage. Its visits share a profile, and each ends as a crash would.
-export async function onOneDevice(use) {
+export function onOneDevice(use) {
+  return withServer((scratch, server) => use((run, argument) => open(scratch, server, (call) => call(run, argument))));
+}
+
+async function withServer(use) {
   const scratch = await mkdtemp(join(tmpdir(), "feathers-"));
   const server = await serve(scratch);
   try {
-    return await use((run, argument) => visit(scratch, server, run, argument));
+    return await use(scratch, server);
   } finally {
     server.close();
     await rm(scratch, { recursive: true, force: true, maxRetries: 10 });
   }
 }
 
-async function visit(scratch, server, run, argument) {
+async function open(scratch, server, use) {
   const flags = ["--headless", "--no-sandbox", "--remote-debugging-pipe", `--user-data-dir=${scratch}`];
   const stdio = ["ignore", "ignore", "ignore", "pipe", "pipe"];
   const browser = spawn(process.env.CHROME_PATH ?? "chromium", flags, { stdio, detached: true, timeout: 240_000 });
@@ -68,13 +77,18 @@ async function visit(scratch, server, run, argument) {
     const { targetId } = await send("Target.createTarget", { url: "about:blank" });
     const { sessionId } = await send("Target.attachToTarget", { targetId, flatten: true });
     await send("Page.navigate", { url: `http://127.0.0.1:${server.address().port}/` }, sessionId);
-    const call = { expression: `(${run})((${pageTools})(), ${JSON.stringify(argument)})`, awaitPromise: true, returnByValue: true };
-    const { result, exceptionDetails } = await send("Runtime.evaluate", call, sessionId);
-    if (exceptionDetails) throw new Error(exceptionDetails.exception.description);
-    return result.value;
+    const command = (method, params) => send(method, params, sessionId);
+    return await use((run, argument) => evaluate(command, run, argument), command);
   } finally {
     // The browser leads a group of its own, so this also ends the helper that writes its storage.
     process.kill(-browser.pid, "SIGKILL");
     await exited;
   }
+}
+
+async function evaluate(command, run, argument) {
+  const call = { expression: `(${run})((${pageTools})(), ${JSON.stringify(argument)})`, awaitPromise: true, returnByValue: true };
+  const { result, exceptionDetails } = await command("Runtime.evaluate", call);
+  if (exceptionDetails) throw new Error(exceptionDetails.exception.description);
+  return result.value;
 }

@@ -14,7 +14,7 @@ export function pageTools() {
 
   function controls(label) {
     const all = document.querySelectorAll("button, label, [role=menuitem]");
-    return [...all].filter((control) => control.textContent.trim() === label);
+    return [...all].filter((control) => (control.ariaLabel ?? control.textContent.trim()) === label);
   }
 
   // Leaves the least gap that there can be between two of a person's events. The page's microtasks
@@ -36,6 +36,13 @@ export function pageTools() {
       input.value = value;
       for (const type of ["input", "change"]) input.dispatchEvent(new Event(type, { bubbles: true }));
     }
+  }
+
+  async function enterWidth(width) {
+    const { control: input } = await until(() => controls("Width")[0]);
+    input.value = width;
+    for (const type of ["input", "change"]) input.dispatchEvent(new Event(type, { bubbles: true }));
+    await frame();
   }
 
   async function openSample(name) {
@@ -111,5 +118,5 @@ export function pageTools() {
     return (1e6 * count) / values.length;
   }
 
-  return { until, press, click, slide, openSample, choose, download, downloaded, imageOf, sizeOnPaper, pixels, isSame, misses };
+  return { until, press, click, slide, enterWidth, openSample, choose, download, downloaded, imageOf, sizeOnPaper, pixels, isSame, misses };
 }

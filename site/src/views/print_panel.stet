@@ -15,6 +15,7 @@ import ./controls { Choices, Emblem, Slider }
 import ./fine_line { FineLine }
 import ./page_map { PageMap }
 import ./paper_panel { PaperPanel }
+import ./printout { PrintAllButton }
 
 table Inks | label: Str   | alone: Ink? {
   both     | "Both inks"  | none
@@ -27,7 +28,7 @@ var is_stencil = false
 
 live settings = printing.settings
 
-live edition: Edition = match @inks.alone {
+pub live edition: Edition = match @inks.alone {
   none => :print
   some(ink) => if @is_stencil { :stencil(ink) } else { :separation(ink) }
 }
@@ -51,9 +52,15 @@ pub view Proof() {
   on_page = if printing.page is some(page) { ", page {page.cell.name()}" } else { "" }
 
   <Zoomable label="The print" fills={true} key={(@settings.layout, printing.paper.extent())}>
-    <SvgImage id="proof" svg={@source} description="{@settings.layout.label}: {@inks.label}{on_page}"/>
+    <SvgImage
+      id="proof"
+      svg={@source}
+      description="{@settings.layout.label}: {@inks.label}{on_page}"
+    />
   </Zoomable>
-  if printing.tiling is some(tiling) and printing.page is some(page) { <PageMap tiling={tiling} shown={page.cell}/> }
+  if printing.tiling is some(tiling) and printing.page is some(page) {
+    <PageMap tiling={tiling} shown={page.cell}/>
+  }
   <footer>
     <p class="caption">{caption()}</p>
     <p class="notice" role="status">
@@ -179,6 +186,7 @@ view Export() {
       <Icon name={icons.download}/>"Download PNG"
     </button>
   </div>
+  if printing.tiling is not none { <PrintAllButton/> }
 }
 
 fn download_svg() {

@@ -1,0 +1,87 @@
+// Sends every page to the browser's print dialog. While they're here, style.css prints nothing
+// else.
+import icons { Icon }
+import widgets/toasts
+import ../art/sheet { Sheet }
+import ../art/svg_file { Edition, page_file }
+import ../design/paper { Stock }
+import ../design/print { Print }
+import ../printing
+import ../rules/tiling { Tiling }
+import ../svg_image
+import ./print_panel
+import ./tools
+
+data Order {
+  sheet: Sheet,
+  settings: Print,
+  edition: Edition,
+  stock: Stock,
+  is_sideways: Bool,
+  tiling: Tiling,
+}
+
+fn order_on_screen() -> Order? {
+  if tools.step != :print { return none }
+  Order {
+    sheet: printing.sheet,
+    settings: printing.settings,
+    edition: print_panel.edition,
+    stock: try printing.paper.stock,
+    is_sideways: printing.paper.is_sideways,
+    tiling: try printing.tiling,
+  }
+}
+
+var sent: Order? = none
+
+action print_all() {
+  skip if running
+
+  order = order_on_screen() else return
+  @sent = order
+  await next_draw()
+  for page in order.tiling.pages() {
+    file = page_file(order.sheet, order.settings, order.edition, page)
+    await svg_image.load("leaf-{page.cell.name()}", file) catch _ {
+      @sent = none
+      toasts.show(
+        "This browser couldn’t draw the pages. They can still be downloaded.",
+        kind: :error,
+      )
+      return
+    }
+  }
+
+  Window.print()
+}
+
+// Some browsers go on reading the pages after `print` returns, so they stay until they're stale.
+task clear_away {
+  run while @sent is not none and not print_all.running and @sent != order_on_screen()
+
+  @sent = none
+}
+
+pub view PrintAllButton() {
+  <button aria-busy={print_all.running} on.click={print_all()}>
+    <Icon name={icons.printer}/>"Print all pages"
+  </button>
+}
+
+pub view Printout() {
+  order = @sent else return
+
+  <div class="printout {order.stock.name}" class.sideways={order.is_sideways}>
+    for page in order.tiling.pages() key page.cell.name() {
+      <div>
+        <img
+          id="leaf-{page.cell.name()}"
+          alt="Page {page.cell.name()}"
+          width={page.paper.width}
+          height={page.paper.height}
+        />
+      </div>
+    }
+  </div>
+}
