@@ -81,6 +81,10 @@ pub fn Bounds.padded(self, by: F64) -> Bounds {
   self + Bounds { left: -by, top: -by, right: by, bottom: by }
 }
 
+pub fn Bounds.meets(self, other: Bounds) -> Bool {
+  @left <= other.right and other.left <= @right and @top <= other.bottom and other.top <= @bottom
+}
+
 pub fn Bounds.joined(self, other: Bounds) -> Bounds {
   Bounds {
     left: min(@left, other.left),

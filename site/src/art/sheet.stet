@@ -25,11 +25,20 @@ pub data Sheet {
   trim: List<Piece> = [],
   stamp: List<Piece>,
   places: List<Place>,
+  // If the stamp is repeated, these bounds hold all of its ink.
+  stamp_bounds: Bounds? = none,
   // Trim that lies off the sheet, and only shows in a page's bleed.
   run_on: List<Piece> = [],
 }
 
 pub fn Sheet.extent(self) -> Extent { Extent { width: sheet_width, height: @height } }
+
+// What a page needs in order to show this part. With every copy on each of 48 pages, a wall is more
+// than a browser can print.
+pub fn Sheet.part(self, shown: Bounds) -> Sheet {
+  places = @places.filter(place => place.apply_to(@stamp_bounds else return true).meets(shown))
+  Sheet { ..self, trim: @trim + @run_on, places }
+}
 
 pub fn Sheet.of(ornament: Ornament, settings: Print) -> Sheet {
   match settings.layout {
@@ -92,6 +101,11 @@ pub fn Pendant.centered(self) -> List<Piece> {
   placed(@pieces, Place { at: Point(-@bounds.center().x, 0) })
 }
 
+// These hold all of its ink once it's centered, with its cord and some to spare.
+pub fn Pendant.centered_bounds(self) -> Bounds {
+  Bounds { ..@bounds, top: 0 }.moved(Point(-@bounds.center().x, 0)).padded(0.03 * @bounds.width())
+}
+
 // A strip whose two ends join.
 fn border(ornament: Ornament, settings: Print) -> Sheet {
   step = sheet_width / (2 * settings.pairs)
@@ -107,6 +121,7 @@ fn border(ornament: Ornament, settings: Print) -> Sheet {
     trim: placed(block_band(8 * cells) + lotus_fringe(8 * cells), rail)
       + placed(block_band(8 * cells), Place { ..rail, at: Point(rail.at.x, bottom) }),
     stamp: pendant.centered(),
+    stamp_bounds: pendant.centered_bounds(),
     places: copies(settings.pairs, step, reach_in_steps * step).map(it => {
       Place {
         at: Point(F64(it.at) + 500 * unit, top),
@@ -144,7 +159,8 @@ fn garlands(ornament: Ornament, settings: Print) -> Sheet {
   })
 
   stamp = pendant.pieces + placed(swag(), Place { scale: unit })
-  Sheet { height: 2 * row_pairs * row_step, stamp, places }
+  stamp_bounds = pendant.bounds.joined(Bounds { right: 1000, bottom: 170 } * unit).padded(40 * unit)
+  Sheet { height: 2 * row_pairs * row_step, stamp, stamp_bounds, places }
 }
 
 // A rope of flowers from a hook at the origin to the next, which is 1000 to its right.

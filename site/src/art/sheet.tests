@@ -57,6 +57,11 @@ fn expect_nothing_cut_off(design: Design) {
   for layout in Layout.all {
     settings = Print { ..design.print, layout }
     sheet = Sheet.of(ornament, settings)
+    if sheet.stamp_bounds is some(bounds) {
+      // A page leaves out the copies whose bounds miss it.
+      expect bounds.joined(bounds_of(silhouette(sheet.stamp))) == bounds
+    }
+
     if layout == :garlands { continue }
     bare = margins(sheet, settings)
     expect bare.bottom > 0
@@ -100,4 +105,25 @@ test "the finest line is that of the finest plume in the smallest copy" (design:
   plumes = sizes.flat_map(place => placed(sheet.stamp.filter(it => it.part == :plume), place))
   finest = plumes.map(plain_line).min() else panic("there's a plume")
   expect (F64(finest_line(ornament, sheet)) - 1e6 * finest).abs() < 1
+}
+
+test "a part of a sheet has each copy that reaches it, and few others" {
+  sheet =
+    Sheet.of(Ornament.of([Tier {}]), Print { layout: each(:border, :collar, :garlands), pairs: 5 })
+  stamp = silhouette(sheet.stamp)
+  for corner in [Point(-100, -100), Point(1900, 200), Point(3100, 1500), Point(3800, 300)] {
+    shown = Bounds { right: 500, bottom: 700 }.moved(corner)
+    kept = sheet.part(shown).places
+    for place in sheet.places {
+      ink = bounds_of(stamp.map(point => place.apply(point)))
+      if ink.right > shown.left
+          and ink.left < shown.right
+          and ink.bottom > shown.top
+          and ink.top < shown.bottom {
+        expect kept.has(place)
+      }
+    }
+
+    expect kept.size < sheet.places.size / 3
+  }
 }

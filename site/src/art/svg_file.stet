@@ -15,6 +15,7 @@ pub type Edition = print | separation(Ink) | stencil(Ink)
 
 const paper = "#fdf8ec"
 const grain_tiles_across = 4
+const beyond_any_slip = 20.0
 
 fn Edition.inks(self) -> List<Ink> {
   match self {
@@ -62,7 +63,7 @@ pub fn page_file(sheet: Sheet, settings: Print, edition: Edition, page: Page) ->
     bottom: F64(inked.bottom - top) / scale.y,
   }
 
-  part = Sheet { ..sheet, trim: sheet.trim + sheet.run_on }
+  part = sheet.part(shown.padded(beyond_any_slip))
   ground: Html = """
     <clipPath id="bleed">{rect(inked)}</clipPath>
     <g fill="{edition.ground()}">{rect(inked)}</g>
@@ -119,7 +120,7 @@ fn slipped(ink: Ink, settings: Print) -> Text { transform(Place { at: slip_of(in
 
 // What one ink prints, before it slips. Its grain covers all that's `shown`.
 fn plate(sheet: Sheet, settings: Print, ink: Ink, color: picture.Color, shown: Bounds) -> Html {
-  (stamp, grained) = (Layers.of(sheet.stamp), shown.padded(20))
+  (stamp, grained) = (Layers.of(sheet.stamp), shown.padded(beyond_any_slip))
   """
     {stamped(2 * Int(ink), paths(stamp.fittings, ink, color), sheet.places)}
     {paths(sheet.trim, ink, color)}
