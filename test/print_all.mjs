@@ -44,13 +44,15 @@ await inOneTab(async (run, command) => {
   }
 
   await run(async ({ click }) => {
-    for (const label of ["Both inks", "Pendant", "Fit"]) await click(label);
+    for (const label of ["Both inks", "Border", "Fit"]) await click(label);
   });
 
   for (const [paper, ...size] of [["A4", 210, 297], ["A3", 297, 420], ["Letter", 215.9, 279.4], ["Tabloid", 279.4, 431.8]]) {
     for (const [way, wanted] of [["Upright", size], ["Sideways", size.toReversed()]]) {
       assert.equal(await run(printAll, [paper, way]), 1);
-      const [page, ...others] = pagesOf(await printed());
+      const pdf = await printed();
+      const [page, ...others] = pagesOf(pdf);
+      assert.ok(!pdf.includes("/Subtype /Image"), "The grain was printed as a bitmap");
       assert.ok(others.length === 0 && isNear(page.size, wanted, 0.3), `${paper} ${way}: the first of ${others.length + 1} is ${page.size}`);
       assert.ok(page.boxes.some((box) => isNear(box, [0, 0, ...wanted], 0.01)), `${paper} ${way} isn't at true size`);
       assert.deepEqual(page.words, ["A1", "Pink", "A1", "Blue"]);
@@ -58,7 +60,7 @@ await inOneTab(async (run, command) => {
   }
 
   // The browser's own Print mustn't give pages that are no longer on the screen.
-  for (const change of ["Border", "Shape"]) {
+  for (const change of ["Pendant", "Shape"]) {
     await run(printAll, []);
     const left = await run(async ({ click }, label) => (await click(label), document.querySelectorAll(".printout").length), change);
     assert.equal(left, 0, `The pages are still there after ${change}`);

@@ -28,7 +28,8 @@ pub fn broad_collar(ornament: Ornament, settings: Print) -> Sheet {
   collar.add_fringe(90)
   edge = collar.radius
   frame = Bounds { left: -edge, top: -0.86 * edge, right: edge, bottom: edge }
-  sheet = framed(frame.padded(0.07 * edge), pendant.centered(), trim: collar.trim, places: collar.places)
+  sheet =
+    framed(frame.padded(0.07 * edge), pendant.centered(), trim: collar.trim, places: collar.places)
   Sheet { ..sheet, stamp_bounds: pendant.centered_bounds() }
 }
 

@@ -17,3 +17,11 @@ fn scatter(width: Int, count: Int) -> Flecks {
 
   Flecks { width, path }
 }
+
+// The middle of each dot. Reading them from the path saves downloading them twice.
+pub fn Flecks.spots(self) -> List<(Int, Int)> {
+  @path.replace("h0", "").split('M').list()[1..].map(spot => {
+    (x, some(y)) = spot.cut(',') else panic("a dot has two numbers")
+    (x.to_int() else panic("x is whole"), y.to_int() else panic("y is whole"))
+  })
+}

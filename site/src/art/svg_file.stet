@@ -6,6 +6,7 @@ import ../geometry { Bounds, Place, Point, nearest, ratio }
 import ../rules/marks { inked_part }
 import ../rules/tiling { Extent, Page, units_per_mm }
 import ./grain { flecks, grain_tile }
+import ./page_grain { grain_blocks, laid_grain }
 import ./page_marks { marks_of, rect }
 import ./picture { Ink, Layers, Piece, transform }
 import ./sheet { Sheet, sheet_width }
@@ -38,16 +39,17 @@ fn Edition.adjusted(self, settings: Print) -> Print {
 
 // The picture only.
 pub fn svg_file(sheet: Sheet, settings: Print, edition: Edition) -> Text {
-  whole = Bounds { right: F64(sheet_width), bottom: F64(sheet.height) }
   adjusted = edition.adjusted(settings)
   layers: List<Html> = edition.inks().map(ink => """
     <g id="{ink.name}" style="mix-blend-mode:multiply" transform="{slipped(ink, adjusted)}"
       stroke-linecap="round" stroke-linejoin="round">
-    {plate(sheet, adjusted, ink, edition.color(ink), whole)}
+    {plate(sheet, ink, edition.color(ink))}
+    <rect x="-20" y="-20" width="{sheet_width + 40}" height="{sheet.height + 40}"
+      fill="url(#grain)" fill-opacity="{between(0, 1, adjusted.grain)}"/>
     </g>
     """)
 
-  file(sheet, sheet.extent(), edition.ground(), layers)
+  file(sheet.extent(), grain_pattern(grain_tile_of(sheet)), edition.ground(), layers)
 }
 
 // One tile of the picture on its page, with its bleed and its marks.
@@ -61,38 +63,46 @@ pub fn page_file(sheet: Sheet, settings: Print, edition: Edition, page: Page) ->
     top: F64(inked.top - top) / scale.y,
     right: F64(inked.right - left) / scale.x,
     bottom: F64(inked.bottom - top) / scale.y,
-  }
+  }.padded(beyond_any_slip)
 
-  part = sheet.part(shown.padded(beyond_any_slip))
+  part = sheet.part(shown)
   ground: Html = """
     <clipPath id="bleed">{rect(inked)}</clipPath>
     <g fill="{edition.ground()}">{rect(inked)}</g>
     """
 
-  // The slip is inside the clip, so both inks stop at the same line.
   adjusted = edition.adjusted(settings)
+  nothing: Html = ""
+  (blocks, grain) = if adjusted.grain == 0 {
+    (nothing, nothing)
+  } else {
+    (grain_blocks(), laid_grain(grain_tile_of(sheet), shown, between(0, 1, adjusted.grain)))
+  }
+
+  // The slip is inside the clip, so both inks stop at the same line.
   layers: List<Html> = edition.inks().map(ink => """
     <g id="{ink.name}" style="mix-blend-mode:multiply">
     <g clip-path="url(#bleed)" stroke-linecap="round" stroke-linejoin="round">
     <g transform="translate({left},{top}) scale({scale.x},{scale.y}) {slipped(ink, adjusted)}">
-    {plate(part, adjusted, ink, edition.color(ink), shown)}
+    {plate(part, ink, edition.color(ink))}
+    {grain}
     </g></g>
     {marks_of(page, ink, rgb(edition.color(ink)))}
     </g>
     """)
 
-  file(sheet, page.paper, "white", [ground] + layers)
+  file(page.paper, blocks, "white", [ground] + layers)
 }
 
 // Each ink is a layer that's multiplied onto the ground.
-fn file(sheet: Sheet, size: Extent, ground: Str, layers: List<Html>) -> Text {
+fn file(size: Extent, grain: Html, ground: Str, layers: List<Html>) -> Text {
   (width, height) = (size.width, size.height)
   svg: Html = """
     <svg xmlns="http://www.w3.org/2000/svg"
       width="{ratio(width, units_per_mm)}mm" height="{ratio(height, units_per_mm)}mm"
       viewBox="0 0 {width} {height}" preserveAspectRatio="none">
     <title>A Heart’s Worth of Feathers</title>
-    <defs>{grain_pattern(sheet.height)}</defs>
+    <defs>{grain}</defs>
     <rect width="{width}" height="{height}" fill="{ground}"/>
     {layers}
     </svg>
@@ -101,12 +111,15 @@ fn file(sheet: Sheet, size: Extent, ground: Str, layers: List<Html>) -> Text {
 }
 
 // A whole number of tiles covers the sheet, so even the grain joins from one sheet to the next.
-fn grain_pattern(height: Int) -> Html {
-  tile_width = ratio(sheet_width, grain_tiles_across)
-  tile_height = ratio(height, max(1, nearest(F64(height) / tile_width)))
+fn grain_tile_of(sheet: Sheet) -> Point {
+  width = ratio(sheet_width, grain_tiles_across)
+  Point(width, ratio(sheet.height, max(1, nearest(F64(sheet.height) / width))))
+}
+
+fn grain_pattern(tile: Point) -> Html {
   dots: List<Html> = flecks.map(it => "<path d='{it.path}' stroke-width='{it.width}'/>")
   """
-    <pattern id="grain" width="{tile_width}" height="{tile_height}" patternUnits="userSpaceOnUse"
+    <pattern id="grain" width="{tile.x}" height="{tile.y}" patternUnits="userSpaceOnUse"
       viewBox="0 0 {grain_tile} {grain_tile}" preserveAspectRatio="none">
     <g stroke="white" stroke-linecap="round">{dots}</g>
     </pattern>
@@ -118,15 +131,13 @@ pub fn slip_of(ink: Ink, settings: Print) -> Point { ink.slip * between(0, 10, s
 
 fn slipped(ink: Ink, settings: Print) -> Text { transform(Place { at: slip_of(ink, settings) }) }
 
-// What one ink prints, before it slips. Its grain covers all that's `shown`.
-fn plate(sheet: Sheet, settings: Print, ink: Ink, color: picture.Color, shown: Bounds) -> Html {
-  (stamp, grained) = (Layers.of(sheet.stamp), shown.padded(beyond_any_slip))
+// What one ink prints, before its grain and its slip.
+fn plate(sheet: Sheet, ink: Ink, color: picture.Color) -> Html {
+  stamp = Layers.of(sheet.stamp)
   """
     {stamped(2 * Int(ink), paths(stamp.fittings, ink, color), sheet.places)}
     {paths(sheet.trim, ink, color)}
     {stamped(2 * Int(ink) + 1, paths(stamp.loads, ink, color), sheet.places)}
-    <rect x="{grained.left}" y="{grained.top}" width="{grained.width()}" height="{grained.height()}"
-      fill="url(#grain)" fill-opacity="{between(0, 1, settings.grain)}"/>
     """
 }
 
