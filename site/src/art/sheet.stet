@@ -2,6 +2,7 @@
 import math { pi }
 import ../design/print { Pairs, Print }
 import ../geometry { Bounds, Place, Point, nearest, ratio }
+import ../rules/fineness { picture_only_width }
 import ../rules/repeats { copies }
 import ../rules/tiling { Extent, units_per_mm }
 import ./collar { broad_collar }
@@ -12,6 +13,9 @@ import ./picture { Piece, disc, fill, line, placed, xy }
 
 // The long side of A3.
 pub const sheet_width = 4200
+
+// The finest line is scaled from that width.
+claim sheet_width == picture_only_width * units_per_mm
 
 // The claims on `copies` are about a length of whole steps, which has to be the paper's.
 claim every pairs: Pairs { sheet_width % (2 * pairs) == 0 }

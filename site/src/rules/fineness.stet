@@ -36,10 +36,3 @@ pub fn least_width_for(line: Size, job: Job) -> Width? {
 
   none
 }
-
-// Taking the offer ends the warning, since its Width is never held.
-pub proof fn offer_ends_the_warning(line: Size, job: Job) {
-  claim if least_width_for(line, job) is some(width) {
-    not is_too_fine(line, job.tiled(width).width)
-  }
-}

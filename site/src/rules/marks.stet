@@ -33,6 +33,12 @@ spec fn is_outside_the_bleed(box: Box, page: Page) -> Bool {
     or box.top >= page.down.inset + page.down.size + 30
 }
 
+spec fn is_along_a_cut(box: Box, page: Page) -> Bool {
+  (x, y) = (box.left + 1 - page.across.inset, box.top + 1 - page.down.inset)
+  (box.right - box.left == 2 and (x == 0 or x == page.across.size))
+    or (box.bottom - box.top == 2 and (y == 0 or y == page.down.size))
+}
+
 pub fn tile_of(page: Page) -> Box {
   (left, top) = (page.across.inset, page.down.inset)
   Box { left, top, right: left + page.across.size, bottom: top + page.down.size }
@@ -54,6 +60,8 @@ pub fn crop_marks(page: Page) -> List<Box> {
   claim every mark in result {
     keeps_off_the_edge(mark, page) and is_outside_the_bleed(mark, page)
   }
+
+  claim every mark in result { is_along_a_cut(mark, page) }
 
   tile = tile_of(page)
   (near, far) = (tile.padded(nearest_mark), tile.padded(furthest_mark))

@@ -104,6 +104,9 @@ pub fn Job.tiled(self, typed: Width?) -> Tiling {
   claim result.columns.size * result.rows.size <= allowed and result.width <= wanted
   claim every wider in result.width + 1..=wanted { @page_count(wider) > allowed }
 
+  // So a Width that fineness.stet offers is never held.
+  claim if typed is some(width) and @page_count(width) <= 48 { result.width == width }
+
   width = @widest(if typed is none { 1 } else { most_pages }, typed else most_width)
   picture = @picture(width)
   (columns, rows) = (spans(picture.width, @paper.width), spans(picture.height, @paper.height))
@@ -143,6 +146,13 @@ pub fn Tiling.page(self, cell: Cell) -> Page? {
 
 // Every page, in reading order.
 pub fn Tiling.pages(self) -> List<Page> {
+  claim result.size == @rows.size * @columns.size
+  claim every i in 0..result.size {
+    result[i].cell.row * @columns.size + result[i].cell.column == i
+  }
+
+  claim every page in result { @page(page.cell) == page }
+
   List.filled_by(@rows.size * @columns.size, i => {
     cell = Cell { row: i / @columns.size, column: i % @columns.size }
     @page(cell) else panic("the cell is in the tiling")
