@@ -177,6 +177,7 @@ h1 .heart { color: #e82492; }
 @media (max-width: 52rem) and (orientation: portrait) {
   .easel { position: sticky; top: 0; z-index: 2; }
   html { scroll-padding-top: 50dvh; }
+  html:has(.map) { scroll-padding-top: 60dvh; }
 }
 
 @media (max-width: 52rem) and (orientation: landscape) {

@@ -58,6 +58,7 @@ view WidthField(fitted: Int) {
     keys = shortcuts.keys_of(event) else return
     command = toolbar.commands.first_where(it => it.keys == keys) else return
     event.prevent_default()
+    event.stop_propagation()
     toolbar.run(command.id)
   }
 
