@@ -8,13 +8,14 @@ that covers exactly as much paper.
 3. **Comb** the plume by dragging across it, starting from a fan, a lotus, a spiral, wings or one feather.
 4. **Hang** the pair from a larger beam, and answer it with a greater plume, a great heart or its twin.
 5. **Print** it with Anubis, alone, or as a border, a broad collar or a wall of garlands. Download the
-   print or either ink's sheet as SVG or PNG. A sheet can also be plain black, to make a stencil.
+   print or either ink's sheet as SVG or PNG. A sheet can also be plain black, to make a stencil. On
+   real paper it can be up to 2 m wide, across as many as 48 pages, each with its marks for the press.
 
 The pattern book has designs to start from. Ctrl+Z undoes an edit, Escape cancels a drag, and the
 design is kept in the browser, even through a crash.
 
 The arrow keys move a bead or the punch, in finer steps with Shift. On the scales they move the comb,
-and with Shift they comb.
+and with Shift they comb. On the map of the pages they choose a page.
 
 It's written in Stet, whose pages are experimental. It has only been tried in Chromium.
 
@@ -79,11 +80,19 @@ It's written in Stet, whose pages are experimental. It has only been tried in Ch
 - **The stand holds four beams,** one above another, which is sixteen hearts' worth of ink.
 - **A print always shows the settled ornament,** even if the heart is lifted or the plume is growing.
 - **A mirrored punch** makes one hole in the middle if that reaches the click, and otherwise a pair.
+- **Grain and slip are scaled with the picture.** A pendant's cord runs on through the bleed.
+- **At Fit the Width field is empty,** and hints at the width. A typed Width may have its comma: 1,469.
+- **Paper starts upright.** The chosen page isn't saved, and doesn't come back once it has gone.
+- **A plume's drop counts as one of its strokes,** in working out its line.
+- **On a strip under 10 mm high,** the side crosses lie beyond the crop marks, and not between them.
+- **"Print all pages" is only offered on paper.** The print dialog has to be left at 100%, with no
+  margins. Until the print changes or Print is left, the browser's own Print gives those pages too.
 
 ## The rules, and how they're kept
 
-The proofs are about calls that return. They don't rule out a panic. They cover weights, tilts, times
-and the spacing of repeats. Where the ink lies on the paper is worked out in floats, and is only tested.
+The proofs are about calls that return. They don't rule out a panic. They cover weights, tilts, times,
+the spacing of repeats, and the sizes of pages, tiles and marks. Where the picture's ink lies on the
+paper is worked out in floats, and is only tested.
 
 **An answer has exactly as much ink as its load.**
 Proved: the marks of every plume and answering heart add up, by the shoelace formula, to all that
@@ -141,6 +150,40 @@ settings, that the real ink stays within that reach, and that the same lines cro
 the same order; in pixels, that those edges match for each design in the pattern book; and that a
 collar is even and symmetrical.
 
+**Cut at their crop marks, the pages make the whole picture.**
+Proved: the columns and the rows cover the picture with nothing lost or doubled. They're the fewest
+that fit the room, and are equal and centered to within 0.1 mm. The height keeps its proportion. Fit is
+the widest that needs one page, up to 2000 mm, and a typed Width is kept unless it needs over 48 pages,
+when it's the widest that doesn't. The list of pages has each once, in reading order, and every crop
+mark lies along a cut.
+Only tested: the papers' sizes, the pages' names and reading a typed Width; that each cut is marked at
+both ends; in pixels, for three walls, a border and a collar, that what's inside a page's crop marks is
+that part of Picture only, and that its bleed is what comes next, round the joining edges too; and for
+generated designs, that no copy which would reach a page or its bleed is left out.
+
+**The marks line up, and no ink comes within 5 mm of a page's edge.**
+Proved: the box that the picture is clipped to is the tile and 3 mm more on each side. That box, the
+crop marks and the crosses all keep 5 mm from the edge, and those marks lie outside the box.
+Only tested: that the file draws them there; that both inks have the same marks, for generated
+settings; and in pixels, on six pages, that grain and slip don't touch them, that the sheets overprint
+to make the print, and that the names keep apart and off the edge. The names are in the device's font.
+
+**Every page, downloaded or printed, matches the screen.**
+All three are the same SVG file.
+Only tested: in pixels, that the downloads and the pages that are sent to print equal the page's image;
+and from Chromium's PDF, on every paper, that those pages alone are printed, in order and at true size.
+No real printer has been tried.
+
+**The warning about barbs is true, and its button ends it.**
+Proved: given the finest line, the figure is that line at the printed width, rounded down, and it's too
+fine just when it's under 0.2 mm. The Width that's offered is the least that would do within the limits,
+it's never held, and there's no offer only if none would do.
+Only tested: finding the finest line, for generated designs, and that the page shows these answers.
+
+**Bare paper parts a heart from the post.**
+Only tested: for generated ornaments, that each heart near the post clears a line round itself, before
+anything else is printed; and in pixels for one, on the scales and in the Weighing.
+
 **Nothing is cut off.**
 Only tested, for generated ornaments and settings: that all the ink of a weighing, a pendant or a
 collar is on the paper, and that none reaches the top or the bottom of a border. A pendant's cord
@@ -154,12 +197,13 @@ keys can work each comb, and reach any place for a bead or a punch.
 
 Under site/src:
 
-- rules/ measures ink, tips the beams and spaces the repeats.
+- rules/ measures ink, tips the beams, spaces the repeats, cuts the picture into pages, places their
+  marks and judges the finest line.
 - design/ has what a person chooses, and makes hearts and plumes from it.
 - art/ hangs those from beams, draws Anubis, lays out sheets, writes the SVG file and gives a PNG its
   size. art/profile.stet finds where a beam stops, and the claims in art/weighing.stet tie the scales
   to the ornament.
-- studio.stet, scene.stet and combing.stet hold the page's state, and views/ draws it.
+- studio.stet, scene.stet, combing.stet and printing.stet hold the page's state, and views/ draws it.
 - For tests, coverage.tests measures the paper that a path covers, art/tracing.tests finds where a
   piece's ink lies, and design/extremes.tests makes designs with their sliders at the ends.
 
@@ -169,3 +213,4 @@ file as an image. The file is built from a design's numbers, and package.stet al
 The page uses Stet's look, tabs, menus, shortcuts, toasts, icons, extra/undo and extra/zoomable. The
 scales aren't in a Zoomable, since a drag there is the comb's. extra/tree_view was left out because the
 beams are a short chain with no branches to open, and tooltips because every button has its words.
+The map has its own arrow keys, since widgets/list_keys moves along one row or one column.
