@@ -208,7 +208,7 @@ h1 .heart { color: #e82492; }
 
 @media print {
   :root:has(.printout), body:has(.printout), .studio:has(.printout) { display: block; height: auto; min-height: 0; padding: 0; background: none; }
-  body:has(.printout) > :not(.studio), .studio:has(.printout) > :not(.printout) { display: none; }
+  body > :not(.studio), .studio > :has(~ .printout) { display: none; }
   .printout { display: block; }
 
   /* A browser rounds its page's size. Without the clip, a sliver of margin would shrink a page, or add a blank one. */
