@@ -69,7 +69,7 @@ async function withServer(use) {
 async function open(scratch, server, use) {
   const flags = ["--headless", "--no-sandbox", "--remote-debugging-pipe", `--user-data-dir=${scratch}`];
   const stdio = ["ignore", "ignore", "ignore", "pipe", "pipe"];
-  const browser = spawn(process.env.CHROME_PATH ?? "chromium", flags, { stdio, detached: true, timeout: 240_000 });
+  const browser = spawn(process.env.CHROME_PATH ?? "chromium", flags, { stdio, detached: true, timeout: 480_000 });
   const exited = once(browser, "exit");
   try {
     const send = connect(browser);
