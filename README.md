@@ -6,6 +6,7 @@ that covers exactly as much paper.
 1. **Shape** the heart by its five beads. Its pan drops, and the plume grows until the beam is level.
 2. **Pierce** it with a pattern or a hand punch, and the plume draws in.
 3. **Comb** the plume by dragging across it, starting from a fan, a lotus, a spiral, wings or one feather.
+   Boldness thickens its barbs.
 4. **Hang** the pair from a larger beam, and answer it with a greater plume, a great heart or its twin.
 5. **Print** it with Anubis, alone, or as a border, a broad collar or a wall of garlands. Download the
    print or either ink's sheet as SVG or PNG. A sheet can also be plain black, to make a stencil. On
@@ -42,7 +43,19 @@ It's written in Stet, whose pages are experimental. It has only been tried in Ch
 - **A PNG is the same size on paper as its SVG.** It records 10,000 pixels to the meter.
 - **Only one design is kept, and Undo doesn't outlast a reload** or an edit in another tab. That's a
   limit: the pattern book replaces the design, choosing another form clears that plume's combing and
-  sliders, and taking down a beam drops its answer. Only Undo brings those back.
+  its sliders other than Boldness, and taking down a beam drops its answer. Only Undo brings those back.
+
+### Boldness
+
+- **Each plume has its own Boldness,** a whole number from 0 to 100. A twin follows the side that it
+  mirrors. It never changes the shape of a heart, or of any other plume.
+- **Barbs and quills thicken steadily as it rises.** On the scales, a plume's line at 50 is one and a
+  half times its line at 0, and at 100 it's twice that line, to within 20%. The plume keeps its form,
+  its kind and number of feathers, and its combing, and can be combed at any Boldness.
+- **With every Boldness at 0, every download is as it was before there was a Boldness.** Older designs,
+  the pattern book's designs and a new beam's plume all start at 0.
+- **It's saved with the design, and one drag is one Undo.** Choosing another form or feather leaves it
+  alone, and so does Shake it out.
 
 ### On paper
 
@@ -66,7 +79,11 @@ It's written in Stet, whose pages are experimental. It has only been tried in Ch
 - **Print shows the finest line of any plume in any copy,** rounded down to 0.01 mm. A plume's line is
   twice its area, divided by the length of its strokes' outlines. Under 0.2 mm there's a warning. On
   paper a button offers the least Width that ends it, or if the limits rule that out, the warning
-  suggests fewer repeats or beams.
+  suggests fewer repeats or beams. On any paper or none, it also says "More Boldness may help.", unless
+  every plume that hangs is at 100.
+- **Above 12 pages, the map names only the chosen page and the one under the pointer.** A screen reader
+  still gets every name.
+- **On a phone, the zoom buttons keep off the page until it's zoomed.**
 
 ## Where the brief was open
 
