@@ -1,5 +1,6 @@
 import ../design/design { Design }
 import ../design/heart { Heart }
+import ../design/percent { Percent }
 import ../design/plume { Plume }
 import ../geometry { Point }
 
@@ -36,4 +37,20 @@ test "closeness always shortens a beam, even under a small heart" {
   heart = Heart { size: each(0, 100) }
   arms = [0, 70, 100].map(closeness => Ornament.of([Tier { heart, closeness }]).rigs()[0].arm)
   expect arms[0] > arms[1] > arms[2]
+}
+
+test "one plume's Boldness changes no heart, and no other plume" (
+  design: Design,
+  beam: u8,
+  boldness: Percent,
+) {
+  set_time_limit(5m)
+  chosen = Int(beam) % design.tiers.size
+  var tiers = design.tiers
+  tiers[chosen].plume.boldness = boldness
+  (before, after) = (Ornament.of(design.tiers), Ornament.of(tiers))
+  expect after.heart == before.heart
+  for i, tier in tiers {
+    if i != chosen or tier.answer != :plume { expect after.answers[i] == before.answers[i] }
+  }
 }

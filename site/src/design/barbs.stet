@@ -3,8 +3,9 @@
 import math { pi }
 import ../geometry { Point, mix, ratio, toward }
 import ../rules/ink { Mark, ink_per_square_mm, measure_out }
-import ../rules/load { Shape }
+import ../rules/load { Load, Shape, sized_for }
 import ./crowd { Crowd }
+import ./percent { between }
 import ./plume { Plume, Quill, Vane }
 
 // These lengths are in pitches, where a pitch is the distance from one barb to the next. Strokes
@@ -13,7 +14,12 @@ import ./plume { Plume, Quill, Vane }
 const stride = 0.48
 const clearance = 0.62
 const quill_width = 0.5
-const barb_width = 0.3
+const finest_barb_width = 0.3
+const boldest_barb_width = 0.45
+
+// At full Boldness, a pitch this many times the finest gives most plumes a little over twice their
+// line.
+const boldest_coarseness = 1.8
 
 const strides_between_barbs = 3
 
@@ -27,6 +33,7 @@ type Dresser {
   vane: Vane,
   vane_width: F64,
   pitch: F64,
+  barb_width: F64,
   // The room that's kept at the root for the drop that makes up the weight.
   hub: F64,
   crowd: Crowd,
@@ -34,17 +41,55 @@ type Dresser {
 }
 
 // The plume's strokes, in the order that they grow. The more ink it has to hold, the more there
-// are.
+// are. A bolder plume has no more ink, so it has fewer.
 pub fn strokes_of(plume: Plume, ink: Int) -> List<Shape> {
+  finest = dressed(plume, ink, 1, finest_barb_width)
+  if plume.boldness == 0 { return finest }
+  wanted = line_of(finest, ink) * between(1, 2, plume.boldness)
+  barb_width = between(finest_barb_width, boldest_barb_width, plume.boldness)
+
+  // There's no telling which strokes will find room. So they're made too bold, and then pared down.
+  var coarseness = between(1, boldest_coarseness, plume.boldness)
+  loop {
+    strokes = dressed(plume, ink, coarseness, barb_width)
+    excess = line_of(strokes, ink) / wanted
+
+    // Narrower strokes are drawn larger to hold the same ink, which undoes half of the paring.
+    if excess >= 1 {
+      return strokes.map(stroke => pared(stroke, 1 / excess.powi(2)))
+    }
+
+    coarseness *= 1.02 / excess
+  }
+}
+
+fn line_of(strokes: [Shape], ink: Int) -> F64 {
+  Load.answering(ink, sized_for(strokes, ink)).line()
+}
+
+// A stroke at this share of its width. Its corners face each other in pairs, from both ends of the
+// list.
+fn pared(stroke: Shape, share: F64) -> Shape {
+  corners = stroke.outline
+  Shape {
+    outline: List.filled_by(
+      corners.size,
+      i => corners[i].mix(corners[corners.size - 1 - i], (1 - share) / 2),
+    ),
+  }
+}
+
+fn dressed(plume: Plume, ink: Int, coarseness: F64, barb_width: F64) -> List<Shape> {
   quills = plume.quills()
   vane_width = 0.43 / F64(quills.size + 2).sqrt()
   vane_area = 1.1 * vane_width * quills.sum(quill => quill.length)
-  pitch = pitch_for(ink, vane_area)
-  hub = 0.04 * vane_area.sqrt()
+  pitch = coarseness * pitch_for(ink, vane_area)
+  hub = coarseness * 0.04 * vane_area.sqrt()
   var dresser = Dresser {
     vane: plume.vane,
     vane_width,
     pitch,
+    barb_width,
     hub,
     crowd: Crowd(clearance * pitch),
   }
@@ -118,7 +163,7 @@ fn Dresser.add_quill(edit self, spine: [Point], from: Int, to: Int) {
 
 fn Dresser.add_barb(edit self, quill: Quill, spine: [Point], root: Int, side: F64) {
   line = @barb_line(quill, spine, root, side)
-  width = barb_width * @pitch
+  width = @barb_width * @pitch
   for (from, to) in @claim_room(line) {
     edges = edges_of(line[from..to], i => width * swell(ratio(i, to - from - 1)))
     @strokes.push(Stroke { age: F64(root + from), shape: between_edges(edges) })

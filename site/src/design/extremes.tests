@@ -57,6 +57,7 @@ fn plume(edit rng: Rng) -> Plume {
     feathers: 1 + slider(edit rng) * (most_feathers - 1) / 100,
     spread: slider(edit rng),
     curl: slider(edit rng),
+    boldness: slider(edit rng),
   }
 
   // Bending just the first joints lays a straight feather sideways, or hangs it below its pan.

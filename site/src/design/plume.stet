@@ -40,6 +40,7 @@ pub data Plume {
   feathers: FeatherCount = Form.lotus.feathers,
   spread: Percent = 50,
   curl: Percent = 50,
+  boldness: Percent = 0,
   bends: [[Bend; joints]; most_feathers] = [[0; joints]; most_feathers],
 }
 
