@@ -46,7 +46,10 @@ pub view CombPanel() {
     label="Form"
     items={Form.all}
     chosen={studio.plume.form}
-    on.choose={studio.preview_plume(it => it = value.plume(it.vane))}
+    on.choose={studio.preview_plume(it => it = Plume {
+      ..value.plume(it.vane),
+      boldness: it.boldness,
+    })}
   >
     view face(form) {
       <Emblem class="quills" path={quills_of(form)}/>
@@ -82,6 +85,11 @@ pub view CombPanel() {
     label="Tip curl"
     setting={studio.plume.curl}
     on.slide={studio.preview_plume(it => it.curl = value)}
+  />
+  <Slider
+    label="Boldness"
+    setting={studio.plume.boldness}
+    on.slide={studio.preview_plume(it => it.boldness = value)}
   />
 }
 

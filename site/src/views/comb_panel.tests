@@ -1,6 +1,11 @@
-import test_tabs { BrowserTab, css, wait }
+import crc
+import test_tabs { BrowserTab, css, in_row, open_tab, wait }
+import ../design/pattern_book { Sample }
 import ../helpers { number }
-import ../reading { beam_angle, is_balanced, open_settled, path_of, settle }
+import ../reading {
+  beam_angle, caption, click_all, download, is_balanced, open_settled, path_of, saved_design,
+  settle,
+}
 
 with test_tabs
 
@@ -21,8 +26,10 @@ test "the comb is under the pointer, in a wide window or a tall one" {
 
 test "combing changes the plume's shape and never its weight" {
   tab = open_settled()
-  before = path_of(tab, "plume")
   tab.click("Comb")
+  tab.type("Boldness", each("0", "100"))
+  settle()
+  before = path_of(tab, "plume")
   tab.click(each("Sweep", "Curl"))
   begin_stroke(tab)
   expect path_of(tab, "plume") != before and is_balanced(tab) and tab.count(css(".comb")) == 1
@@ -60,7 +67,9 @@ test "each slider and kind of feather changes the plume, which stays balanced" {
   tab = open_settled()
   tab.click("Comb")
   var seen = Set.of([path_of(tab, "plume")])
-  for (slider, setting) in [("Feathers", "9"), ("Spread", "100"), ("Tip curl", "0")] {
+  for (slider, setting) in [
+    ("Feathers", "9"), ("Spread", "100"), ("Tip curl", "0"), ("Boldness", "100"),
+  ] {
     tab.type(slider, setting)
     expect seen.add(path_of(tab, "plume")) and is_balanced(tab)
   }
@@ -94,4 +103,99 @@ test "the keyboard can comb" {
   expect tab.is_enabled("Shake it out") and is_balanced(tab)
   tab.press("tab")
   expect tab.count(css(".comb")) == 0
+}
+
+test "a drag of Boldness is one Undo, and only the pattern book resets it" {
+  set_time_limit(5m)
+  tab = open_settled()
+  tab.resize(1400, 1100)
+  tab.click("Comb")
+  expect tab.texts(css(".slider")) == ["Feathers", "Spread", "Tip curl", "Boldness"]
+
+  // The middle of the thumb stops 8 pixels short of each end.
+  travel = tab.bounding_box("Boldness").width - 16
+  tab.point_at("Boldness", 8, 8)
+  tab.pointer_down()
+  for share in [0.2, 0.4, 0.6] { tab.point_at("Boldness", 8 + share * travel, 8) }
+  tab.pointer_up()
+  tab.click("Undo")
+  expect tab.value("Boldness") == "0" and tab.is_disabled("Undo")
+  tab.click("Redo")
+  expect tab.value("Boldness") == "60"
+  settle()
+  begin_stroke(tab)
+  tab.pointer_up()
+  for label in ["Shake it out", "Maat", "Falcon"] {
+    tab.click(label)
+    expect tab.value("Boldness") == "60"
+  }
+
+  tab.reload()
+  tab.click("Comb")
+  expect tab.value("Boldness") == "60"
+  expect saved_design(tab).tiers[0].plume == Plume { ..Form.maat.plume(:pointed), boldness: 60 }
+  click_all(tab, ["Pattern book", "The feather of truth"])
+  expect tab.value("Boldness") == "0"
+}
+
+test "no design in the pattern book is bold" {
+  expect each(Sample.all).design().tiers.all(tier => tier.plume.boldness == 0)
+}
+
+const second_plume = "[data-part=plume] ~ [data-part=plume]"
+
+fn first_path(tab: BrowserTab) -> Text? {
+  tab.attribute(css("[data-part=plume]:not(:last-of-type)"), "d")
+}
+
+fn second_path(tab: BrowserTab) -> Text {
+  tab.attribute(css(second_plume), "d") else panic("a path has data")
+}
+
+// The checksums in this file are from the page as it was before it had Boldness.
+test "a new beam's plume has a Boldness of its own, and a twin follows the side that it mirrors" {
+  set_time_limit(2m)
+  tab = open_settled()
+  click_all(tab, ["Comb", "Maat"])
+  tab.type("Boldness", "100")
+  settle()
+  bold = path_of(tab, "plume")
+  click_all(tab, ["Hang", "Hang it from a larger beam", "Comb"])
+  settle()
+  expect tab.value("Boldness") == "0" and crc.crc32(0, second_path(tab)) == 2593073706
+  tab.type("Boldness", "30")
+  expect first_path(tab) == bold and crc.crc32(0, second_path(tab)) != 2593073706
+  tab.click("Hang")
+  tab.click(in_row("Beam 2", "Twin"))
+  settle()
+  expect first_path(tab) == bold and second_path(tab) == bold
+  expect (tab.attribute(css(second_plume), "transform") else "").contains("scale(-")
+  tab.click("Comb")
+  expect tab.value("Boldness") == "100"
+}
+
+const saved_before_boldness = """
+  \{"tiers":[\{"plume":\{"form":"wings","vane":"eyed","feathers":6,"spread":64,"curl":31,"bends":[
+  [0,0,0,0,0,0,0],[0,0,0,0,0,0,0],[40,90,120,0,0,0,0],[0,0,0,0,0,0,0],[0,0,0,0,0,0,0],
+  [0,0,0,0,0,0,0],[0,0,0,0,0,0,0],[0,0,0,0,0,0,0],[0,0,0,0,-300,0,0]]},"heart":\{"size":40},
+  "closeness":55},\{"answer":"plume","plume":\{"form":"spiral","feathers":4}}],
+  "print":\{"layout":"border","pairs":1,"grain":20},
+  "paper":\{"stock":"letter","is_sideways":true,"width":400}}
+  """
+
+test "a design from before Boldness opens at 0, and its pages are as they were" {
+  tab = open_tab("/")
+  tab.store(:unsent, "design", saved_before_boldness)
+  tab.reload()
+  tab.set_frame_rate(1)
+  tab.click("Comb")
+  expect tab.value("Spread") == "64" and tab.value("Boldness") == "0"
+  tab.click("Beam 2")
+  expect tab.value("Feathers") == "4" and tab.value("Boldness") == "0"
+  tab.click("Print")
+  expect caption(tab) == "400 × 161.3 mm on Letter sideways, 2 pages."
+    and tab.value("Width") == "400"
+  expect crc.crc32(0, download(tab).body) == 880211705
+  tab.click("Page A2")
+  expect crc.crc32(0, download(tab).body) == 3642070134
 }
