@@ -85,5 +85,10 @@ pub fn Ornament.finest_line(self) -> F64 {
   finest
 }
 
+// A beam that's answered by a heart or a twin keeps a plume too, but that one doesn't hang.
+pub fn Ornament.can_be_bolder(self) -> Bool {
+  @tiers.any(tier => tier.answer == :plume and tier.plume.boldness < 100)
+}
+
 pub fn Ornament.rigs(self) -> List<Rig> { @beams.map(beam => beam.rig) }
 pub fn Ornament.bounds(self) -> Bounds { @beams[@beams.size - 1].rig.bounds }

@@ -22,6 +22,7 @@ pub view FineLine() {
       if @is_warned and printing.tiling is not none and @offer is none {
         " Try fewer repeats or beams."
       }
+      if @is_warned and printing.ornament.can_be_bolder() { " More Boldness may help." }
     </p>
     if @offer is some(wider) {
       <button class="small" on.click={studio.change(it => it.paper.width = wider)}>
