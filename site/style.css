@@ -133,6 +133,7 @@ h1 .heart { color: #e82492; }
 .map button:focus-visible { outline-color: white; }
 .map span { padding: 0 0.15em; font-size: min(0.8rem, 50cqw); line-height: 1.2; background: var(--paper); border-radius: 2px; }
 .map [aria-pressed="true"] span { color: var(--paper); background: var(--violet); }
+.map.crowded button:not(:hover, [aria-pressed="true"]) span { visibility: hidden; }
 
 .width { display: grid; grid-template-columns: 6.8rem minmax(0, 1fr) 4rem; align-items: center; column-gap: 0.35rem; }
 .width p { grid-column: 1 / -1; color: var(--pink-text); }

@@ -6,6 +6,9 @@ import ../rules/tiling { Cell, Tiling }
 import ../svg_image { SvgImage }
 import ./heart_panel { arrow_of }
 
+// Any more names than this would bury the picture.
+const most_names = 12
+
 // The whole picture, with a button over each of its tiles.
 pub view PageMap(tiling: Tiling, shown: Cell) {
   // It's too small to show grain or slip, so their sliders needn't redraw it.
@@ -23,6 +26,7 @@ pub view PageMap(tiling: Tiling, shown: Cell) {
 
   <div
     class="map"
+    class.crowded={tiling.pages().size > most_names}
     role="group"
     aria-label="Pages"
     style.--shape={ratio(tiling.picture().width, tiling.picture().height)}

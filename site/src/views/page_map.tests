@@ -1,5 +1,5 @@
-import test_tabs { BrowserTab, becomes_true, css }
-import ../reading { click_all, download, enter_width, open_print }
+import test_tabs { BrowserTab, becomes_true, css, role }
+import ../reading { caption, click_all, download, enter_width, open_print }
 
 with test_tabs
 
@@ -78,4 +78,35 @@ test "the largest map fits beside a whole page, on a phone too" {
   expect page.width < frame.width + 1 and page.height < frame.height + 1
   expect not page.overlaps(tab.bounding_box(css(".map")))
   expect tab.bounding_boxes(css(".map button")).all(it => it.width > 12 and it.height > 12)
+}
+
+fn names_shown(tab: BrowserTab) -> List<Text> { tab.texts(css(".map span")) }
+
+test "a map of 45 pages names only the chosen one and the one under the pointer" {
+  set_time_limit(5m)
+  tab = open_print()
+  tab.click("A4")
+  enter_width(tab, "2000")
+  expect names_shown(tab) == ["A1"]
+  tab.hover("Page C4")
+  expect names_shown(tab) == ["A1", "C4"]
+  tab.hover("Undo")
+  tab.press_in("Page A1", "right")
+  expect names_shown(tab) == ["A2"]
+
+  // A screen reader still gets them all.
+  for row in ["A", "B", "C", "D", "E"] {
+    for column in 1..=9 { expect tab.count(role(:button, "Page {row}{column}")) == 1 }
+  }
+}
+
+test "up to 12 pages, the map shows every name" {
+  set_time_limit(5m)
+  tab = open_six_pages()
+  expect names_shown(tab) == ["A1", "A2", "B1", "B2", "C1", "C2"]
+  click_all(tab, ["Border", "A4", "Upright"])
+  enter_width(tab, "1080")
+  expect caption(tab).ends_with(" 12 pages.") and names_shown(tab).size == 12
+  enter_width(tab, "1081")
+  expect caption(tab).ends_with(" 14 pages.") and names_shown(tab) == ["A1"]
 }
