@@ -185,6 +185,13 @@ h1 .heart { color: #e82492; }
   .easel { grid-template-rows: 70dvh auto; }
 }
 
+/* On a phone, held either way, the zoom buttons have a row of their own under the page. */
+
+@media (max-width: 52rem), (max-height: 30rem) {
+  .easel .zoomable { display: grid; grid-template: minmax(0, 1fr) auto / minmax(0, 1fr); row-gap: 0.25rem; }
+  .easel .zoomable > .zoomable-buttons { position: static; justify-self: end; }
+}
+
 /* Print all pages. The sizes are those of design/paper.stet. */
 
 @page a4 { size: 210mm 297mm; margin: 0; }

@@ -110,3 +110,31 @@ test "up to 12 pages, the map shows every name" {
   enter_width(tab, "1081")
   expect caption(tab).ends_with(" 14 pages.") and names_shown(tab) == ["A1"]
 }
+
+test "on a phone, held either way, the zoom buttons keep off the page" {
+  set_time_limit(5m)
+  tab = open_print()
+  (width, height) = each((390, 800), (320, 568), (740, 360), (844, 390))
+  tab.resize(width, height)
+  for (stock, way, typed, shape) in [
+    ("A4", "Upright", "2000", 297.0 / 210),
+    ("A3", "Sideways", "600", 297.0 / 420),
+  ] {
+    click_all(tab, [stock, way])
+    enter_width(tab, typed)
+    expect becomes_true(20s, () => {
+      if not tab.is_visible(css("#proof")) { return false }
+      box = tab.bounding_box(css("#proof"))
+      box.width > 50 and (box.height - box.width * shape).abs() < 1
+    })
+
+    buttons = tab.bounding_boxes(css(".zoomable-buttons button"))
+    expect buttons.size == 3
+    for other in tab.bounding_boxes(css("#proof, .map, .easel > footer")) {
+      expect not buttons.any(button => button.overlaps(other))
+    }
+  }
+
+  tab.click("Zoom in")
+  expect tab.attribute("Show all", "aria-disabled") == "false"
+}
