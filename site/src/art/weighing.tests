@@ -2,7 +2,7 @@ import ../coverage { covers_exactly }
 import ../design/design { Design }
 import ../design/extremes { extreme_design }
 import ../design/heart { Heart }
-import ../design/plume { Form }
+import ../design/plume { Form, Plume }
 import ../geometry { nearest }
 import ../helpers { area_of_path }
 import ./picture { Piece }
@@ -126,7 +126,8 @@ fn expect_ink_shown_until_at_rest(edit weighing: Weighing, frame_ms: Size) {
 
 test "the drop of a small, growing feather keeps clear of its quill" {
   heart = Heart { size: 0, pattern: :net }
-  var weighing = Weighing.of([Tier { heart, plume: Form.maat.plume(:eyed) }])
+  plume = Plume { ..Form.maat.plume(:eyed), boldness: each(0, 100) }
+  var weighing = Weighing.of([Tier { heart, plume }])
   weighing.set_lifted(false)
   expect_ink_shown_until_at_rest(edit weighing, 16)
 }

@@ -3,7 +3,7 @@
 import math { pi }
 import ../geometry { Point, mix, ratio, toward }
 import ../rules/ink { Mark, ink_per_square_mm, measure_out }
-import ../rules/load { Load, Shape, sized_for }
+import ../rules/load { Shape }
 import ./crowd { Crowd }
 import ./percent { between }
 import ./plume { Plume, Quill, Vane }
@@ -17,9 +17,10 @@ const quill_width = 0.5
 const finest_barb_width = 0.3
 const boldest_barb_width = 0.45
 
-// At full Boldness, a pitch this many times the finest gives most plumes a little over twice their
-// line.
-const boldest_coarseness = 1.8
+// From the least Boldness to the most, a pitch this many times the finest makes most plumes a
+// little too bold.
+const least_coarseness = 1.02
+const most_coarseness = 1.8
 
 const strides_between_barbs = 3
 
@@ -45,26 +46,37 @@ type Dresser {
 pub fn strokes_of(plume: Plume, ink: Int) -> List<Shape> {
   finest = dressed(plume, ink, 1, finest_barb_width)
   if plume.boldness == 0 { return finest }
-  wanted = line_of(finest, ink) * between(1, 2, plume.boldness)
+  wanted = line_of(finest) * between(1, 2, plume.boldness)
   barb_width = between(finest_barb_width, boldest_barb_width, plume.boldness)
 
   // There's no telling which strokes will find room. So they're made too bold, and then pared down.
-  var coarseness = between(1, boldest_coarseness, plume.boldness)
+  var coarseness = between(least_coarseness, most_coarseness, plume.boldness)
   loop {
     strokes = dressed(plume, ink, coarseness, barb_width)
-    excess = line_of(strokes, ink) / wanted
+    excess = line_of(strokes) / wanted
 
     // Narrower strokes are drawn larger to hold the same ink, which undoes half of the paring.
     if excess >= 1 {
       return strokes.map(stroke => pared(stroke, 1 / excess.powi(2)))
     }
 
-    coarseness *= 1.02 / excess
+    coarseness *= least_coarseness / excess
   }
 }
 
-fn line_of(strokes: [Shape], ink: Int) -> F64 {
-  Load.answering(ink, sized_for(strokes, ink)).line()
+// The line that these strokes would have if they were scaled to cover one square unit.
+fn line_of(strokes: [Shape]) -> F64 {
+  var area = 0.0, length = 0.0
+  for stroke in strokes {
+    var from = stroke.outline.last() else panic("a stroke has corners")
+    for to in stroke.outline {
+      area += from.turned_right().dot(to) / 2
+      length += from.distance(to)
+      from = to
+    }
+  }
+
+  2 * area.sqrt() / length
 }
 
 // A stroke at this share of its width. Its corners face each other in pairs, from both ends of the

@@ -1,9 +1,10 @@
 import ../coverage { SquareMm, covers_its_weight }
+import ../geometry { nearest }
 import ../helpers { polygons_of, signed_area }
-import ../rules/load { scale_for }
+import ../rules/load { Load, scale_for, sized_for }
 import ./comb { Comb }
 import ./percent { Percent }
-import ./plume { Form, most_feathers }
+import ./plume { Bend, Form, most_feathers, sharpest_bend }
 
 // One drag of the comb, in hundredths of the plume's units.
 data Drag { comb: Comb, from: (i8, i8), to: (i8, i8), is_mirrored: Bool }
@@ -96,10 +97,9 @@ fn drawn_line(plume: Plume, area: Int) -> F64 {
   2 * outlines.sum(signed_area) / length
 }
 
-// The ticket allows 20%.
 fn expect_line_follows(plume: Plume, area: Int) {
   times = drawn_line(plume, area) / drawn_line(at_boldness(plume, 0), area)
-  expect (times / (1 + F64(plume.boldness) / 100) - 1).abs() < 0.1
+  expect (times / (1 + F64(plume.boldness) / 100) - 1).abs() <= 0.2
 }
 
 test "a line is half as wide again at Boldness 50, and doubled at 100" (
@@ -119,11 +119,26 @@ test "so is that of a small, crowded plume, which is mostly quills" {
   expect covers_its_weight(grown(plume, area))
 }
 
+test "and of one that's wound into a knot at its root, which still has all its ink in strokes" {
+  set_time_limit(5m)
+  bend: Bend = each(-sharpest_bend, sharpest_bend)
+  (form, vane) = (each(Form.all), each(Vane.all))
+  for feathers in 1..=most_feathers {
+    plume = Plume { form, vane, feathers, bends: [[bend; 7]; most_feathers], boldness: 100 }
+    expect_line_follows(plume, 100)
+    load = grown(plume, 100)
+    expect covers_its_weight(load) and load.marks[load.marks.size - 1].ink() < load.ink / 100
+  }
+}
+
 test "each step of Boldness widens the line of every form and feather" {
   set_time_limit(5m)
   plume = each(Form.all).plume(each(Vane.all))
   lines = List.filled_by(101, boldness => grown(at_boldness(plume, boldness), 1688).line())
-  for i in 1..=100 { expect lines[i] > lines[i - 1] }
+  for i in 1..=100 {
+    expect lines[i] > lines[i - 1]
+    expect (lines[i] / lines[0] / (1 + F64(i) / 100) - 1).abs() < 0.02
+  }
 }
 
 // The facing corners of a stroke, from its root to its tip.
@@ -152,16 +167,20 @@ test "barbs and quills both thicken" {
   }
 }
 
-fn runs_along(stroke: Shape, spine: [Point]) -> Bool {
-  rungs(stroke).all(((left, right)) => spine.any(it => it.distance(left.mix(right, 0.5)) < 0.01))
+// A quill's course depends a little on the steps that it's traced in, so this uses the stroke's
+// own.
+fn runs_along(stroke: Shape, quill: Quill) -> Bool {
+  middles = rungs(stroke).map(((left, right)) => left.mix(right, 0.5))
+  spine = quill.points(nearest(quill.length / middles[0].distance(middles[1])))
+  middles.all(middle => spine.any(it => it.distance(middle) < 1e-9))
 }
 
 test "a bold plume's quills lie where they were combed" (plume: Plume, area: SquareMm) {
   set_time_limit(5m)
-  spines = at_boldness(plume, 0).quills().map(quill => quill.points(200))
-  quills = strokes_of(plume, area * ink_per_square_mm).filter(is_quill)
-  expect not quills.is_empty()
-  for stroke in quills { expect spines.any(spine => runs_along(stroke, spine)) }
+  combed = at_boldness(plume, 0).quills()
+  strokes = strokes_of(plume, area * ink_per_square_mm).filter(is_quill)
+  expect not strokes.is_empty()
+  for stroke in strokes { expect combed.any(quill => runs_along(stroke, quill)) }
 }
 
 fn tip_of(stroke: Shape) -> Point {
