@@ -43,7 +43,7 @@ It's written in Stet, whose pages are experimental. It has only been tried in Ch
 - **A PNG is the same size on paper as its SVG.** It records 10,000 pixels to the meter.
 - **Only one design is kept, and Undo doesn't outlast a reload** or an edit in another tab. That's a
   limit: the pattern book replaces the design, choosing another form clears that plume's combing and
-  its sliders other than Boldness, and taking down a beam drops its answer. Only Undo brings those back.
+  all its sliders but Boldness, and taking down a beam drops its answer. Only Undo brings those back.
 
 ### Boldness
 
@@ -92,6 +92,11 @@ It's written in Stet, whose pages are experimental. It has only been tried in Ch
 - **A drop makes up the weight.** Whole barbs never add up to a heart exactly, so a small lozenge at
   the root holds the rest, which is under 1% of a grown plume. An answering heart has one too.
 - **Within a plume, feathers pass behind each other,** and never overlap.
+- **A bolder plume has the same ink, so it has fewer barbs.** At 100 it's also about a tenth smaller,
+  so its beam and a print's proportions can change.
+- **Bold feathers keep further apart, and further from the drop.** So one that barely showed can be
+  hidden: if it's combed behind the others or into a knot, or in a small plume of seven or more whose
+  Spread is under about 10.
 - **Hearts and plumes are printed last,** over any fitting that they cross. Only the grain breaks them.
 - **There are no tints,** so a stencil is all black or white. Anubis's halo is made of fine rings.
 - **The stand holds four beams,** one above another, which is sixteen hearts' worth of ink.
@@ -102,6 +107,7 @@ It's written in Stet, whose pages are experimental. It has only been tried in Ch
 - **Paper starts upright.** The chosen page isn't saved, and doesn't come back once it has gone.
 - **A plume's drop counts as one of its strokes,** in working out its line.
 - **On a strip under 10 mm high,** the side crosses lie beyond the crop marks, and not between them.
+- **On a phone, the zoom buttons stay under the page when it's zoomed too.**
 - **"Print all pages" is only offered on paper.** The print dialog has to be left at 100%, with no
   margins. Until the print changes or Print is left, the browser's own Print gives those pages too.
 
@@ -117,7 +123,7 @@ hangs on the other side of its beam. A twin hangs as much ink as the side that i
 hearts and plumes that are hung weigh just what the ornament is credited with. An answer's marks are
 sized to fit in its ink together, and a drop never stands in for the next mark if that would have fitted.
 Only tested: that the path of a heart or a plume covers exactly that much paper, with nothing crossing
-or overlapping, for combed plumes from 50 to 45,000 mm², and on the two lowest beams as they grow or
+or overlapping, for combed plumes of any Boldness from 50 to 45,000 mm², and on the two lowest beams as they grow or
 draw in; that each is hung on its own side, and all at one scale; that a grown plume has all its barbs
 and a small drop; and that a twin is a mirror image. For the moment in which a growing heart is under
 about 2 mm², its holes are as fine as the 0.01 mm grid, and their edges may cross.
@@ -195,7 +201,17 @@ No real printer has been tried.
 Proved: given the finest line, the figure is that line at the printed width, rounded down, and it's too
 fine just when it's under 0.2 mm. The Width that's offered is the least that would do within the limits,
 it's never held, and there's no offer only if none would do.
-Only tested: finding the finest line, for generated designs, and that the page shows these answers.
+Only tested: finding the finest line, for generated designs, that the page shows these answers, and
+when it suggests more Boldness.
+
+**Boldness thickens one plume, and changes no other load.**
+Proved: a bold plume has exactly its load's ink, like any answer.
+Only tested: for generated plumes, that the line is within 20% of what Boldness asks, and that the
+quills lie where they were combed. For each form and feather, uncombed: that every step widens the
+line, which is then within 2%, that barbs and quills both thicken, and that every feather shows. For
+generated designs, that the hearts and the other plumes don't change. By checksums from before there
+was a Boldness, that four downloads are the same at 0. In a tangled or tiny plume, one step up can
+narrow the line by a few percent. A print's line can dip too, as the ornament is scaled to fit.
 
 **Bare paper parts a heart from the post.**
 Only tested: for generated ornaments, that each heart near the post clears a line round itself, before
