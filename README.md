@@ -123,10 +123,10 @@ hangs on the other side of its beam. A twin hangs as much ink as the side that i
 hearts and plumes that are hung weigh just what the ornament is credited with. An answer's marks are
 sized to fit in its ink together, and a drop never stands in for the next mark if that would have fitted.
 Only tested: that the path of a heart or a plume covers exactly that much paper, with nothing crossing
-or overlapping, for combed plumes of any Boldness from 50 to 45,000 mm², and on the two lowest beams as they grow or
-draw in; that each is hung on its own side, and all at one scale; that a grown plume has all its barbs
-and a small drop; and that a twin is a mirror image. For the moment in which a growing heart is under
-about 2 mm², its holes are as fine as the 0.01 mm grid, and their edges may cross.
+or overlapping, for combed plumes from 50 to 45,000 mm² at any Boldness, and on the two lowest beams as
+they grow or draw in; that each is hung on its own side, and all at one scale; that a grown plume has
+all its barbs and a small drop; and that a twin is a mirror image. For the moment in which a growing
+heart is under about 2 mm², its holes are as fine as the 0.01 mm grid, and their edges may cross.
 
 **The hearts together cover as much paper as they weigh, and so do the plumes.**
 Only tested, for generated ornaments and every choice of answers: that once the scales have settled,
