@@ -113,20 +113,19 @@ It's written in Stet, whose pages are experimental. It has only been tried in Ch
 
 ## The rules, and how they're kept
 
-The proofs are about calls that return. They don't rule out a panic. They cover weights, tilts, times,
-the spacing of repeats, and the sizes of pages, tiles and marks. Where the picture's ink lies on the
-paper is worked out in floats, and is only tested.
+The proofs cover the numbers behind a picture: weights, tilts, times, the spacing of repeats, and where
+a page's cuts and marks go. That the screen and the files are drawn by those numbers is only tested.
+No proof rules out a panic or a hang.
 
 **An answer has exactly as much ink as its load.**
-Proved: the marks of every plume and answering heart add up, by the shoelace formula, to all that
-hangs on the other side of its beam. A twin hangs as much ink as the side that it mirrors, so the
-hearts and plumes that are hung weigh just what the ornament is credited with. An answer's marks are
-sized to fit in its ink together, and a drop never stands in for the next mark if that would have fitted.
-Only tested: that the path of a heart or a plume covers exactly that much paper, with nothing crossing
-or overlapping, for combed plumes from 50 to 45,000 mm² at any Boldness, and on the two lowest beams as
-they grow or draw in; that each is hung on its own side, and all at one scale; that a grown plume has
-all its barbs and a small drop; and that a twin is a mirror image. For the moment in which a growing
-heart is under about 2 mm², its holes are as fine as the 0.01 mm grid, and their edges may cross.
+Proved: the areas of an answer's shapes, with its drop, add up to exactly the ink on the other side of
+its beam. A twin weighs as much as the side that it mirrors.
+Only tested: that the ink is in the barbs or the heart, and the drop is small, since one great drop
+would satisfy the proof; that no shapes cross or overlap, so that they cover as much paper as they
+weigh, for combed plumes from 50 to 45,000 mm² at any Boldness, and on the two lowest beams as they grow
+or draw in; that each is hung on its own side, and all at one scale; and that a twin is a mirror image.
+For the moment in which a growing heart is under about 2 mm², its holes are as fine as the 0.01 mm
+grid, and their edges may cross.
 
 **The hearts together cover as much paper as they weigh, and so do the plumes.**
 Only tested, for generated ornaments and every choice of answers: that once the scales have settled,
@@ -136,22 +135,21 @@ edit. For one crowded ornament, that every layout spaces its loads as the scales
 
 **A beam is level exactly when its two sides carry equal ink.**
 Proved: at every moment, a beam's tilt is zero just when its two weights are equal, the heavier side
-is the lower, and each beam's load is the whole of the beam below. Once the heart is down, the scales
-hold that heart's weight, and what's hung weighs what the scales say. A print's tilts are all zero.
+is the lower, and each beam's load is the whole of the beam below. Once the heart is down, the first
+beam carries its weight, and all that hangs adds up to the top beam's two weights. A print's tilts are
+all zero.
 Only tested: that a beam is drawn tipped the way of its tilt, with its heavier side hanging lower, and
 that the figures are those weights.
 
 **Every edit settles back into balance.**
-Proved: four seconds after the scales are given a design, or the heart is lifted or set down, every
-beam is level, whatever was interrupted and however that time is cut into frames. Each side then holds
-the settled ornament's own weight, or nothing if the heart is lifted. The scales never say that
-they're at rest before that.
+Proved: every beam is level within four seconds of the last edit, or of lifting the heart or setting it
+down, whatever that interrupted and at any frame rate. Each side then holds its full weight, or nothing
+if the heart is lifted. The scales never come to rest until that's so.
 Only tested: that the page gives the scales its design, which page tests check after every event, and
 that it keeps the time passing until they're at rest.
 
 **No fitting wipes out ink that was weighed.**
-Proved: when a picture is split into its two layers, every heart and plume goes in the second, where
-nothing clears an ink.
+Proved: hearts and plumes all go in a layer apart from the fittings, and nothing in it clears an ink.
 Only tested: that the scales draw that layer last, and, pixel by pixel for one crowded ornament, that
 every layout prints it whole.
 
@@ -165,53 +163,55 @@ PNGs are also tried with other changes and requests coming while they're being m
 that the image is shown in the file's proportions.
 
 **Repeats join cleanly.**
-Proved: the places that are worked out for a row of repeats are evenly spaced and alternate, each has a
-matching one a whole row away, and none within the given reach of the row is left out. Every number of
-repeats divides the paper's width.
+Proved: the places for a row of repeats are evenly spaced, alternate, and fit the picture's width
+exactly. They carry on past both edges for as far as a copy is taken to reach, and match there.
 Only tested: that borders and walls are laid out from those places; for generated ornaments and
-settings, that the real ink stays within that reach, and that the same lines cross opposite edges in
-the same order; in pixels, that those edges match for each design in the pattern book; and that a
+settings, that a copy's ink reaches no further than that, and that the same lines cross opposite edges
+in the same order; in pixels, that those edges match for each design in the pattern book; and that a
 collar is even and symmetrical.
 
 **Cut at their crop marks, the pages make the whole picture.**
-Proved: the columns and the rows cover the picture with nothing lost or doubled. They're the fewest
-that fit the room, and are equal and centered to within 0.1 mm. The height keeps its proportion. Fit is
-the widest that needs one page, up to 2000 mm, and a typed Width is kept unless it needs over 48 pages,
-when it's the widest that doesn't. The list of pages has each once, in reading order, and every crop
-mark lies along a cut.
-Only tested: the papers' sizes, the pages' names and reading a typed Width; that each cut is marked at
-both ends; in pixels, for three walls, a border and a collar, that what's inside a page's crop marks is
-that part of Picture only, and that its bleed is what comes next, round the joining edges too; and for
-generated designs, that no copy which would reach a page or its bleed is left out.
+Proved: the cuts divide the picture with nothing lost or doubled, into the fewest tiles that fit the
+room. Those are equal and centered to within 0.1 mm, and the height keeps its proportion. Fit is the
+widest that needs one page. A typed Width is kept, or held at the widest that needs 48 pages at most.
+Each page is listed once, in reading order, and every crop mark lies along a cut.
+Only tested: that a page has its paper's size and its own name, and shows the picture at the chosen
+Width; reading a typed Width; that each cut is marked at both ends; in pixels, for three walls, a border
+and a collar, that what's inside a page's crop marks is that part of Picture only, and that its bleed is
+what comes next, round the joining edges too; and for generated designs, that no copy which would reach
+a page or its bleed is left out.
 
 **The marks line up, and no ink comes within 5 mm of a page's edge.**
-Proved: the box that the picture is clipped to is the tile and 3 mm more on each side. That box, the
-crop marks and the crosses all keep 5 mm from the edge, and those marks lie outside the box.
-Only tested: that the file draws them there; that both inks have the same marks, for generated
-settings; and in pixels, on six pages, that grain and slip don't touch them, that the sheets overprint
-to make the print, and that the names keep apart and off the edge. The names are in the device's font.
+Proved: the picture's part of a page is its tile and 3 mm more on each side. The crop marks and crosses
+lie outside that part, and it and they all keep 5 mm from the edge.
+Only tested: that the marks line up, which is to say that both inks have the same ones, for generated
+settings; their sizes, and that there's a cross on each side; and in pixels, on six pages, that grain
+and slip don't touch them, that the sheets overprint to make the print, and that the names keep apart
+and off the edge. The names are in the device's font.
 
 **Every page, downloaded or printed, matches the screen.**
 All three are the same SVG file.
 Only tested: in pixels, that the downloads and the pages that are sent to print equal the page's image;
 and from Chromium's PDF, on every paper, that those pages alone are printed, in order and at true size.
-No real printer has been tried.
+No real printer has been tried. There's a known bug, in REVIEWS.md: change the sheet while "Print all
+pages" is still busy, and the dialog gets the controls in place of the pages.
 
 **The warning about barbs is true, and its button ends it.**
-Proved: given the finest line, the figure is that line at the printed width, rounded down, and it's too
-fine just when it's under 0.2 mm. The Width that's offered is the least that would do within the limits,
-it's never held, and there's no offer only if none would do.
+Proved: once the finest line has been found, the figure is that line at the printed width, rounded down,
+and it counts as too fine just when it's under 0.2 mm. The button's Width is the least that ends the
+warning within 2000 mm and 48 pages, and one is offered whenever there is one.
 Only tested: finding the finest line, for generated designs, that the page shows these answers, and
 when it suggests more Boldness.
 
 **Boldness thickens one plume, and changes no other load.**
-Proved: a bold plume has exactly its load's ink, like any answer.
+None of this is proved, except that a bold plume still has exactly its load's ink.
 Only tested: for generated plumes, that the line is within 20% of what Boldness asks, and that the
 quills lie where they were combed. For each form and feather, uncombed: that every step widens the
 line, which is then within 2%, that barbs and quills both thicken, and that every feather shows. For
 generated designs, that the hearts and the other plumes don't change. By checksums from before there
 was a Boldness, that four downloads are the same at 0. In a tangled or tiny plume, one step up can
-narrow the line by a few percent. A print's line can dip too, as the ornament is scaled to fit.
+narrow the line by a few percent. A print's line can dip too, as the ornament is scaled to fit. For
+garlands at Fit, one step up can add rows to the wall, and make the line as much as a third finer.
 
 **Bare paper parts a heart from the post.**
 Only tested: for generated ornaments, that each heart near the post clears a line round itself, before
