@@ -50,6 +50,27 @@ export function pageTools() {
     await click(name);
   }
 
+  // Waits until the print and its map have caught up.
+  async function drawn() {
+    await frame();
+    await until(() => !document.querySelector("img[aria-busy=true]"));
+    for (const image of document.querySelectorAll(".easel img")) await image.decode();
+    for (let i = 0; i < 2; i++) await frame();
+  }
+
+  // From now on, `fileOf` can read back the file that an image is given.
+  function keepFiles() {
+    const create = URL.createObjectURL;
+    window.files = new Map();
+    URL.createObjectURL = (blob) => {
+      const address = create(blob);
+      files.set(address, blob);
+      return address;
+    };
+  }
+
+  const fileOf = (image) => files.get(image.src).text();
+
   // Clicks a control that changes the print, and returns its image. `atOnce` runs before that's drawn.
   async function choose(label, atOnce) {
     const proof = () => document.querySelector("#proof");
@@ -118,5 +139,5 @@ export function pageTools() {
     return (1e6 * count) / values.length;
   }
 
-  return { until, press, click, slide, enterWidth, openSample, choose, download, downloaded, imageOf, sizeOnPaper, pixels, isSame, misses };
+  return { until, controls, press, click, slide, enterWidth, openSample, drawn, keepFiles, fileOf, choose, download, downloaded, imageOf, sizeOnPaper, pixels, isSame, misses };
 }
