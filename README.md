@@ -24,6 +24,7 @@ It's written in Stet, whose pages are experimental. It has only been tried in Ch
     stet prove --thorough             # proves the claims
     stet test --thorough --scripts    # runs the tests, some of them in Chromium
     slow/seams.sh                     # compares more seams in pixels, in about two minutes
+    slow/drags.sh                     # times drags on a great wall, in about five minutes
     stet release                      # writes the site to site/dist
 
 ## The owner's rules
@@ -40,6 +41,9 @@ It's written in Stet, whose pages are experimental. It has only been tried in Ch
   held down.
 - **A thin line of bare paper parts a heart from the stand's pink post.** It's taken from the post.
 - **Sliders show their numbers.**
+- **The print keeps up with a drag.** After a drag of any slider in Print, however long, it shows the
+  last value within the time of about three redraws. It may skip values on the way. A download always
+  has the last value.
 - **A PNG is the same size on paper as its SVG.** It records 10,000 pixels to the meter.
 - **Only one design is kept, and Undo doesn't outlast a reload** or an edit in another tab. That's a
   limit: the pattern book replaces the design, choosing another form clears that plume's combing and
@@ -101,6 +105,8 @@ It's written in Stet, whose pages are experimental. It has only been tried in Ch
 - **There are no tints,** so a stencil is all black or white. Anubis's halo is made of fine rings.
 - **The stand holds four beams,** one above another, which is sixteen hearts' worth of ink.
 - **A print always shows the settled ornament,** even if the heart is lifted or the plume is growing.
+- **A print that takes over a second to draw waits for a pause** in the changes: a tenth of that time,
+  and half a second at most.
 - **A mirrored punch** makes one hole in the middle if that reaches the click, and otherwise a pair.
 - **Grain and slip are scaled with the picture.** A pendant's cord runs on through the bleed.
 - **At Fit the Width field is empty,** and hints at the width. A typed Width may have its comma: 1,469.
@@ -161,6 +167,11 @@ that the two inks' sheets overprint to make the print; and that a stencil is its
 Each of those PNGs is also read for its size on paper, which has to be its SVG's.
 PNGs are also tried with other changes and requests coming while they're being made. A page test checks
 that the image is shown in the file's proportions.
+
+**The print keeps up with a drag.**
+Only tested: for every slider in Print, by mouse and by keys, that the browser is given one file at a
+time, and that the last is the one that's downloaded. slow/drags.sh measures the wait and the memory
+for a wall of three twins.
 
 **Repeats join cleanly.**
 Proved: the places for a row of repeats are evenly spaced, alternate, and fit the picture's width

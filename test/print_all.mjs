@@ -7,7 +7,7 @@ import { pagesOf } from "./support/pdf.mjs";
 const isNear = (found, wanted, leeway) => wanted.every((length, i) => Math.abs(found[i] - length) <= leeway);
 
 // Each page that's sent has to be ready when the dialog opens, and be the one that the screen shows.
-async function printAll({ until, click, choose, isSame }, labels) {
+async function printAll({ until, click, choose, drawn, isSame }, labels) {
   for (const label of labels) await click(label);
   let sent;
   window.print = () => (sent = [...document.querySelectorAll(".printout img")].filter((image) => image.naturalWidth > 0));
@@ -15,7 +15,7 @@ async function printAll({ until, click, choose, isSame }, labels) {
   await until(() => sent);
   for (const image of sent.length > 1 ? sent.toReversed() : sent) {
     const shown = sent.length > 1 ? await choose(image.alt) : document.querySelector("#proof");
-    await shown.decode();
+    await drawn();
     if (!isSame(image, shown, 840, 594)) throw new Error(`${image.alt} isn't what the screen shows`);
   }
   return sent.length;

@@ -1,12 +1,15 @@
 import widgets/shortcuts { Listener }
 import widgets/toasts { ToastList }
 import ./scene
+import ./svg_image { BrowserImages, Images }
 import ./views/ledger { Ledger }
 import ./views/print_panel { Proof }
 import ./views/printout { Printout }
 import ./views/stage { Stage }
 import ./views/toolbar { Toolbar }
 import ./views/tools { Tools }
+
+with Images = BrowserImages {}
 
 view Page() {
   var keys = Listener()

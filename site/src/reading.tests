@@ -3,6 +3,14 @@ import json
 import test_tabs { BrowserTab, TestFile, css, open_blank_tab, open_tab, wait }
 import ./design/design { Design }
 import ./helpers { area_of_path, number }
+import ./svg_image { Images }
+
+// Stands in for the drawing of the print, which would send a test to Chromium.
+pub data FakeImages {}
+
+pub FakeImages is Images {
+  fn wait_until_drawn(self, _id: Text) -> Images.wait_until_drawn { :done }
+}
 
 // A page whose first weighing is over.
 pub fn open_settled() -> BrowserTab {

@@ -1,6 +1,8 @@
 import test_tabs { BrowserTab, open_blank_tab, open_tab }
+import ./reading { FakeImages }
+import ./svg_image { Images }
 
-with test_tabs
+with test_tabs, Images = FakeImages {}
 
 // One edit from each part of the page.
 const edits = [

@@ -1,5 +1,6 @@
 // Has the browser draw an SVG file.
 import browser
+import ./art/svg_file { Impression }
 
 // Stet makes this an opt-out, since an SVG from outside could hold a script. The files that come
 // here are written by art/svg_file from a design, whose only text is a page's marks.
@@ -22,15 +23,62 @@ fn show(id: Str, svg: Str) {
   @addresses[id] = address
 }
 
-pub view SvgImage(id: Literal, svg: Text, description: Str) {
-  task follow {
-    restart on svg
+// It's a port because the tests' simulated browser draws nothing.
+pub port Images {
+  // Waits until the image with this id has drawn its file, or has shown that it can't.
+  wait_until_drawn(id: Text) within forever -> done
+}
 
-    await next_draw()
-    show(id, svg)
+pub data BrowserImages {}
+
+// A browser draws a frame while the page prepares the next ones.
+const frames_to_draw = 3
+
+pub BrowserImages is Images {
+  fn wait_until_drawn(self, id: Text) -> Images.wait_until_drawn {
+    await image_with(id).decode() catch _ {}
+    for _ in 0..frames_to_draw { _ = await Window.next_frame() }
+    :done
+  }
+}
+
+// The page can't answer while a file is read. So after a slow one, the next waits for a pause in
+// the changes, and a slider keeps up with the hand.
+fn pause_after(time_to_draw: Duration) -> Duration? {
+  if time_to_draw < 1s { none } else { min(time_to_draw / 10, 500ms) }
+}
+
+test pause_after {
+  900ms => none
+  2s    => 200ms
+  1m    => 500ms
+}
+
+// A wall takes seconds to draw, and a browser works through every file that it's given. So the
+// image gets one at a time, and skips any that are out of date by their turn.
+pub view SvgImage(id: Literal, source: Impression, description: Str) {
+  var shown: Impression? = none
+  var pause: Duration? = none
+
+  action draw(next: Impression) {
+    skip if running
+
+    started = Clock.monotonic()
+    show(id, next.file())
+    _ = await Images.wait_until_drawn(id)
+    (@shown, @pause) = (next, pause_after(Clock.monotonic() - started))
   }
 
-  <img id={id} alt={description}/>
+  task follow {
+    run while not draw.running and @shown != source
+    restart on source
+
+    if @pause is some(pause) { await sleep(pause) }
+    await next_draw()
+    draw(source)
+  }
+
+  <img id={id} alt={description} aria-busy={draw.running or @shown != source}/>
 }
 
 // Gives a file to the image that has this id, and waits until it can be drawn.

@@ -76,12 +76,12 @@ export function pageTools() {
     const proof = () => document.querySelector("#proof");
 
     // An earlier change mustn't be taken for this one.
-    for (let i = 0; i < 2; i++) await frame();
+    await drawn();
     const before = proof()?.src;
     await press(label);
     await atOnce?.();
     await until(() => proof()?.src && proof().src !== before);
-    await proof().decode();
+    await drawn();
     return proof();
   }
 

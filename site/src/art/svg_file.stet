@@ -37,6 +37,16 @@ fn Edition.adjusted(self, settings: Print) -> Print {
   if self is :stencil(_) { Print { ..settings, grain: 0, slip: 0 } } else { settings }
 }
 
+// All that goes into a file, which is slow to write. With no page, it's the picture only.
+pub data Impression { sheet: Sheet, settings: Print, edition: Edition, page: Page? = none }
+
+pub fn Impression.file(self) -> Text {
+  match @page {
+    some(page) => page_file(@sheet, @settings, @edition, page)
+    none => svg_file(@sheet, @settings, @edition)
+  }
+}
+
 // The picture only.
 pub fn svg_file(sheet: Sheet, settings: Print, edition: Edition) -> Text {
   adjusted = edition.adjusted(settings)

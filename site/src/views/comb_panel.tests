@@ -3,11 +3,12 @@ import test_tabs { BrowserTab, css, in_row, open_tab, wait }
 import ../design/pattern_book { Sample }
 import ../helpers { number }
 import ../reading {
-  beam_angle, caption, click_all, download, is_balanced, open_settled, path_of, saved_design,
-  settle,
+  FakeImages, beam_angle, caption, click_all, download, is_balanced, open_settled, path_of,
+  saved_design, settle,
 }
+import ../svg_image { Images }
 
-with test_tabs
+with test_tabs, Images = FakeImages {}
 
 // Down the right side of the plume.
 fn begin_stroke(tab: BrowserTab) {

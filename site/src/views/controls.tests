@@ -2,10 +2,11 @@ import test_tabs { css }
 import ../design/design { Design, Tier }
 import ../design/heart { Heart }
 import ../design/print { Print }
-import ../reading { open_with }
+import ../reading { FakeImages, open_with }
+import ../svg_image { Images }
 import ./tools { Step }
 
-with test_tabs
+with test_tabs, Images = FakeImages {}
 
 test "pressing any choice that's already made changes nothing" (design: Design, step: Step) {
   set_time_limit(5m)

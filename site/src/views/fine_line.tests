@@ -2,10 +2,12 @@ import crc
 import test_tabs { BrowserTab, css, in_row }
 import ../helpers { number }
 import ../reading {
-  caption, click_all, download, enter_width, notices, open_print, path_of, saved_design, settle,
+  FakeImages, caption, click_all, download, enter_width, notices, open_print, path_of, saved_design,
+  settle,
 }
+import ../svg_image { Images }
 
-with test_tabs
+with test_tabs, Images = FakeImages {}
 
 const too_fine = "Under 0.2 mm, barbs may not print."
 const bolder = "More Boldness may help."

@@ -1,4 +1,4 @@
-import ../art/svg_file { svg_file }
+import ../art/svg_file { Impression }
 import ../design/print { Print }
 import ../geometry { nearest, ratio }
 import ../printing
@@ -12,7 +12,11 @@ const most_names = 12
 // The whole picture, with a button over each of its tiles.
 pub view PageMap(tiling: Tiling, shown: Cell) {
   // It's too small to show grain or slip, so their sliders needn't redraw it.
-  live source = svg_file(printing.sheet, Print { grain: 0, slip: 0 }, :print)
+  live source = Impression {
+    sheet: printing.sheet,
+    settings: Print { grain: 0, slip: 0 },
+    edition: :print,
+  }
 
   fn press(event: KeyEvent) {
     arrow = arrow_of(event) else return
@@ -34,7 +38,7 @@ pub view PageMap(tiling: Tiling, shown: Cell) {
     style.--rows={tiling.rows.size}
     on.keydown={press(event)}
   >
-    <SvgImage id="map" svg={@source} description=""/>
+    <SvgImage id="map" source={@source} description=""/>
     for page in tiling.pages() key page.cell.name() {
       <button
         id="page-{page.cell.name()}"

@@ -1,7 +1,8 @@
 import test_tabs { BrowserTab, becomes_true, css, role }
-import ../reading { caption, click_all, download, enter_width, open_print }
+import ../reading { FakeImages, caption, click_all, download, enter_width, open_print }
+import ../svg_image { Images }
 
-with test_tabs
+with test_tabs, Images = FakeImages {}
 
 fn open_six_pages() -> BrowserTab {
   tab = open_print()

@@ -1,9 +1,12 @@
 import crc
 import test_tabs { open_tab }
 import ../design/paper { Paper }
-import ../reading { caption, click_all, download, enter_width, notices, open_print, saved_design }
+import ../reading {
+  FakeImages, caption, click_all, download, enter_width, notices, open_print, saved_design,
+}
+import ../svg_image { Images }
 
-with test_tabs
+with test_tabs, Images = FakeImages {}
 
 const refusal = "A Width is a whole number from 50 to 2000."
 

@@ -5,7 +5,7 @@ import ../svg_image { SvgImage }
 import ../art/picture { Ink }
 import ../art/png_file { with_resolution }
 import ../art/sheet { sheet_width }
-import ../art/svg_file { Edition, page_file, svg_file }
+import ../art/svg_file { Edition, Impression }
 import ../design/print { Layout, most_pairs }
 import ../geometry { ratio }
 import ../printing
@@ -42,10 +42,12 @@ live sheet_name = "feathers-{@settings.layout.name}" + match @edition {
 live file_name =
   @sheet_name + (if printing.page is some(page) { "-{page.cell.name()}" } else { "" })
 
-// The file that's on the screen, which is also the one that's downloaded.
-live source = match printing.page {
-  some(page) => page_file(printing.sheet, @settings, @edition, page)
-  none => svg_file(printing.sheet, @settings, @edition)
+// What's on the screen, which is also what's downloaded.
+live source = Impression {
+  sheet: printing.sheet,
+  settings: @settings,
+  edition: @edition,
+  page: printing.page,
 }
 
 pub view Proof() {
@@ -54,7 +56,7 @@ pub view Proof() {
   <Zoomable label="The print" fills={true} key={(@settings.layout, printing.paper.extent())}>
     <SvgImage
       id="proof"
-      svg={@source}
+      source={@source}
       description="{@settings.layout.label}: {@inks.label}{on_page}"
     />
   </Zoomable>
@@ -179,7 +181,7 @@ view Export() {
       aria-busy={download_png.running}
       on.click={download_png(
         "{@file_name}.png",
-        @source,
+        @source.file(),
         printing.page?.paper else printing.sheet.extent(),
       )}
     >
@@ -190,7 +192,7 @@ view Export() {
 }
 
 fn download_svg() {
-  Files.download(Files.from_bytes("{@file_name}.svg", "image/svg+xml", @source))
+  Files.download(Files.from_bytes("{@file_name}.svg", "image/svg+xml", @source.file()))
 }
 
 // It has a pixel for each of the sheet's units. By the time that its turn comes, another sheet may

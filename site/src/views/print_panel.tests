@@ -1,9 +1,10 @@
 import test_tabs { becomes_true, css, open_tab }
 import ../design/print { Layout, Print }
 import ../helpers { number }
-import ../reading { download, open_settled, path_of, saved_design, settle }
+import ../reading { FakeImages, download, open_settled, path_of, saved_design, settle }
+import ../svg_image { Images }
 
-with test_tabs
+with test_tabs, Images = FakeImages {}
 
 const pink = "rgb(255,72,176)"
 const blue = "rgb(56,102,228)"
