@@ -2,23 +2,7 @@
 // Changes things while "Print all pages" is busy, and reads the pages that the dialog gets.
 import assert from "node:assert/strict";
 import { inOneTab } from "./support/chromium.mjs";
-
-// `dialogs` gets a list for each dialog that opens, of the files that were ready to print.
-function watchDialogs({ keepFiles, fileOf }) {
-  keepFiles();
-  window.print = () => {
-    const ready = [...document.querySelectorAll(".printout img")].filter((image) => image.complete && image.naturalWidth > 0);
-    dialogs.push(Promise.all(ready.map(fileOf)));
-  };
-
-  window.printWhile = async ({ until, press }, meanwhile) => {
-    window.dialogs = [];
-    await press("Print all pages");
-    await meanwhile();
-    await until(() => dialogs.length > 0 && !document.querySelector("button[aria-busy=true]"), "the dialog");
-    return Promise.all(dialogs);
-  };
-}
+import { watchDialogs } from "./support/dialogs.mjs";
 
 // What's written in the margins of each page, in each dialog.
 async function wordsPrinted(tools, [before, meanwhile]) {
