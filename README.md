@@ -80,6 +80,9 @@ It's written in Stet, whose pages are experimental. It has only been tried in Ch
 - **The screen shows one page,** and a map to choose another. If that page ceases to exist, it shows
   A1. Both downloads give the page that's shown, and "Print all pages" prints every page of the chosen
   sheet, in reading order and at true size.
+- **"Print all pages" never opens a dialog on anything but all the pages of one sheet.** They're as they
+  were when the button was pressed, whatever is changed during the wait. If it's pressed again, the
+  later press counts.
 - **Print shows the finest line of any plume in any copy,** rounded down to 0.01 mm. A plume's line is
   twice its area, divided by the length of its strokes' outlines. Under 0.2 mm there's a warning. On
   paper a button offers the least Width that ends it, or if the limits rule that out, the warning
@@ -116,6 +119,7 @@ It's written in Stet, whose pages are experimental. It has only been tried in Ch
 - **On a phone, the zoom buttons stay under the page when it's zoomed too.**
 - **"Print all pages" is only offered on paper.** The print dialog has to be left at 100%, with no
   margins. Until the print changes or Print is left, the browser's own Print gives those pages too.
+- **Leaving Print doesn't call off "Print all pages".** The dialog still opens, on those pages.
 
 ## The rules, and how they're kept
 
@@ -203,9 +207,9 @@ and off the edge. The names are in the device's font.
 **Every page, downloaded or printed, matches the screen.**
 All three are the same SVG file.
 Only tested: in pixels, that the downloads and the pages that are sent to print equal the page's image;
-and from Chromium's PDF, on every paper, that those pages alone are printed, in order and at true size.
-No real printer has been tried. There's a known bug, in REVIEWS.md: change the sheet while "Print all
-pages" is still busy, and the dialog gets the controls in place of the pages.
+from Chromium's PDF, on every paper, that those pages alone are printed, in order and at true size; and
+that the dialog gets the pages of the last press, with each of the controls worked during the wait.
+No real printer has been tried.
 
 **The warning about barbs is true, and its button ends it.**
 Proved: once the finest line has been found, the figure is that line at the printed width, rounded down,

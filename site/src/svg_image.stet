@@ -86,13 +86,9 @@ pub fn load(id: Text, svg: Text) { await load_into(image_with(id), svg) }
 
 fn load_into(image: HTMLImageElement, svg: Text) {
   address = address_of(svg)
+  _revoke = on_exit(() => URL.revoke_object_url(address))
   image.src = address
-  await image.decode() catch problem {
-    URL.revoke_object_url(address)
-    fail problem
-  }
-
-  URL.revoke_object_url(address)
+  await image.decode()
 }
 
 // An SVG file as a PNG of this many pixels. It has an image of its own, since the one on the page

@@ -35,8 +35,11 @@ fn order_on_screen() -> Order? {
 
 var sent: Order? = none
 
+// The pages stay for as long as the screen shows this.
+var kept_for: Order? = none
+
 action print_all() {
-  skip if running
+  restart if running
 
   order = order_on_screen() else return
   @sent = order
@@ -53,12 +56,22 @@ action print_all() {
     }
   }
 
+  // The dialog only opens once this action is over, and by now the screen may show something else.
+  @kept_for = order_on_screen()
   Window.print()
+}
+
+// Once the dialog has closed, the browser's own Print mustn't give pages that aren't on the screen.
+task hear_dialog_close {
+  loop {
+    await Window.wait_for(["afterprint"])
+    @kept_for = @sent
+  }
 }
 
 // Some browsers go on reading the pages after `print` returns, so they stay until they're stale.
 task clear_away {
-  run while @sent is not none and not print_all.running and @sent != order_on_screen()
+  run while @sent is not none and not print_all.running and @kept_for != order_on_screen()
 
   @sent = none
 }
