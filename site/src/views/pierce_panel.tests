@@ -1,5 +1,5 @@
 import test_tabs { BrowserTab, css }
-import ../reading { area_of, beam_angle, is_balanced, open_settled, settle }
+import ../reading { area_of, beam_angle, figures, is_balanced, open_settled, saved_design, settle }
 
 with test_tabs
 
@@ -59,4 +59,38 @@ test "the keyboard punches the same hole as the pointer" {
   expect area_of(tab, "heart") < solid
   click_at(tab, 0.4, -0.1)
   expect area_of(tab, "heart") == solid
+}
+
+// One hole in the middle, and a small pair beside it. The punch is left aimed at the right-hand
+// one.
+fn open_three_holes() -> BrowserTab {
+  tab = open_settled()
+  tab.click("Pierce")
+  expect weight_after(tab, ["enter", "right", "right", "enter"]) == 1623.85
+  tab
+}
+
+fn weight_after(tab: BrowserTab, keys: [Str]) -> F64 {
+  for key in keys { tab.press_in(css("#bench"), key) }
+  settle()
+  figures(tab)[0]
+}
+
+fn holes_across(tab: BrowserTab) -> List<Int> {
+  saved_design(tab).tiers[0].heart.punches.map(punch => punch.across)
+}
+
+test "a click in the middle hole, at its center or near its edge, leaves the pair beside it" {
+  tab = open_three_holes()
+  for _ in 0..each(1, 2) { tab.press_in(css("#bench"), "left") }
+  expect weight_after(tab, ["enter"]) == 1562.32 and holes_across(tab) == [58, 42]
+}
+
+test "a click in one of a pair mends both, or with the mirror off just that one" {
+  tab = open_three_holes()
+  expect weight_after(tab, ["enter"]) == 1625.46 and holes_across(tab) == [50]
+  tab.click("Undo")
+  tab.click("Mirror")
+  tab.press_in(css("#bench"), "enter")
+  expect holes_across(tab) == [50, 42]
 }
