@@ -1,3 +1,4 @@
+import random
 import ../coverage { SquareMm, covers_its_weight }
 import ../geometry { depth_in, origin }
 import ../helpers { crosses_itself, signed_area }
@@ -130,4 +131,70 @@ test "wherever a punch cuts without the mirror, it cuts with it, and on both sid
       expect twin is some(other) and other.radius.is_near(hole.radius, 1e-6)
     }
   }
+}
+
+fn is_symmetrical(heart: Heart) -> Bool {
+  holes = heart.holes()
+  holes.all(hole => holes.any(other => {
+    other.center.distance(hole.center.mirrored()) < 1e-6 and other.radius.is_near(hole.radius, 1e-6)
+  }))
+}
+
+// The clicks are crowded together, on the grid that the keys follow. That's where lengths tie.
+test "holes that are only punched and mended with the mirror on stay symmetrical" (
+  outline: Outline,
+  seed: u64,
+) {
+  var rng = random.new(seed)
+  for rows in [0, 0, 0, 3, 10] {
+    var heart = Heart { outline }
+    heart.outline.settings[Int(Handle.tip)].across = 50
+    for _ in 0..15 {
+      steps = Point(F64(rng.below(41) - 20), F64(rng.below(2 * rows + 1) - rows))
+      heart.punch(steps * punch_step, :bead, rng.below(101), is_mirrored: true)
+      expect is_symmetrical(heart)
+    }
+  }
+}
+
+test "a click mends just the holes that it and its reflection were seen to be in" (
+  outline: Outline,
+  seed: u64,
+) {
+  var rng = random.new(seed), heart = Heart { outline }
+  for _ in 0..60 {
+    (at, is_mirrored) = (Point(rng.float() - 0.5, 0.4 * rng.float()), rng.below(4) > 0)
+    (seen, before) = (heart.holes(), heart)
+    heart.punch(at, :bead, rng.below(101), is_mirrored)
+    if not seen.any(hole => hole.center.distance(at) < hole.radius) { continue }
+
+    var wanted = copy before
+    for hole in seen {
+      aims: List<Point> = if is_mirrored { [at, at.mirrored()] } else { [at] }
+      if not aims.any(aim => hole.center.distance(aim) < hole.radius) { continue }
+      index = wanted.punches.find_where(it => it.hole().center == hole.center)
+      _ = wanted.punches.remove(index else panic("a solid heart's holes are all punched"))
+    }
+
+    expect heart == wanted
+  }
+}
+
+// Each click is so many of the keys' fine steps from the middle, with a punch of that size.
+test "rounding doesn't treat the two sides differently" {
+  clicks: List<(F64, Percent)> = each(
+    // The last is on the very rim of a hole.
+    [(6, 8), (3, 8)],
+    // The pair has just the least room that will do.
+    [(0, 28), (7, 35)],
+    // So has the outer pair, once the middle hole has gone and the inner pair has grown.
+    [(0, 35), (10, 28), (17, 35), (0, 35)],
+  )
+
+  var heart = Heart {}
+  for (steps, size) in clicks {
+    heart.punch(Point(steps * punch_step, 0), :bead, size, is_mirrored: true)
+  }
+
+  expect is_symmetrical(heart)
 }
