@@ -40,6 +40,8 @@ It's written in Stet, whose pages are experimental. It has only been tried in Ch
   by the Overlap slider. Like inks may brush while the scales move, the heart is lifted or the comb is
   held down.
 - **A thin line of bare paper parts a heart from the stand's pink post.** It's taken from the post.
+- **With Mirror on, a click mends the hole that it's in, and any that its reflection is in,** as they
+  were seen at the click. Holes that were only ever punched and mended with Mirror on are symmetrical.
 - **Sliders show their numbers.**
 - **The print keeps up with a drag.** After a drag of any slider in Print, however long, it shows the
   last value within the time of about three redraws. It may skip values on the way. A download always
@@ -111,6 +113,10 @@ It's written in Stet, whose pages are experimental. It has only been tried in Ch
 - **A print that takes over a second to draw waits for a pause** in the changes: a tenth of that time,
   and half a second at most.
 - **A mirrored punch** makes one hole in the middle if that reaches the click, and otherwise a pair.
+- **A heart whose tip is swept aside has no two sides alike,** so there each of a pair is fitted to its
+  own edge. One may be smaller than the other or left out, and may be mended without it.
+- **A hole that was cut small for want of room grows when its neighbor is mended.** That can squeeze
+  out a hole that was punched after it.
 - **Grain and slip are scaled with the picture.** A pendant's cord runs on through the bleed.
 - **At Fit the Width field is empty,** and hints at the width. A typed Width may have its comma: 1,469.
 - **Paper starts upright.** The chosen page isn't saved, and doesn't come back once it has gone.
@@ -227,6 +233,10 @@ generated designs, that the hearts and the other plumes don't change. By checksu
 was a Boldness, that four downloads are the same at 0. In a tangled or tiny plume, one step up can
 narrow the line by a few percent. A print's line can dip too, as the ornament is scaled to fit. For
 garlands at Fit, one step up can add rows to the wall, and make the line as much as a third finer.
+
+**Mirrored holes are symmetrical.**
+Only tested, for generated runs of clicks: that they stay so on a heart whose tip is upright, and on any
+heart, that a click mends just the holes that it and its reflection are in.
 
 **Bare paper parts a heart from the post.**
 Only tested: for generated ornaments, that each heart near the post clears a line round itself, before

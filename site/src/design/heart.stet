@@ -3,7 +3,7 @@ import ../geometry { Point }
 import ../rules/load { Load, Shape }
 import ./outline { Cut, Outline }
 import ./percent { Percent, between, percent_of }
-import ./piercing { Hole, Motif, Pattern }
+import ./piercing { Hole, Motif, Pattern, hair }
 
 // Punches are placed in a square that reaches this far from the heart's middle.
 pub const bench_reach = 1.3
@@ -88,11 +88,11 @@ fn Heart.punched(self) -> List<Hole?> {
 
 // Punches a hole, or mends the one that was punched there before.
 pub fn Heart.punch(edit self, at: Point, motif: Motif, size: Percent, is_mirrored: Bool) {
-  if @mend(at) {
-    if is_mirrored { _ = @mend(at.mirrored()) }
-    return
-  }
+  if not @mend(at, is_mirrored) { @pierce(at, motif, size, is_mirrored) }
+  @drop_borderline()
+}
 
+fn Heart.pierce(edit self, at: Point, motif: Motif, size: Percent, is_mirrored: Bool) {
   punch = Punch.at(at, motif, size)
   middle = Punch { ..punch, across: 50 }
   if not is_mirrored {
@@ -115,10 +115,32 @@ fn Heart.add(edit self, punch: Punch) {
   if @cut_by(punch) is not none { @punches.push(punch) }
 }
 
-fn Heart.mend(edit self, at: Point) -> Bool {
-  found =
-    @punched().find_where(cut => cut is some(hole) and hole.center.distance(at) <= hole.radius)
-  index = found else return false
-  _ = @punches.remove(index)
+// Both holes are found before either goes, since a hole grows into the room that another leaves.
+fn Heart.mend(edit self, at: Point, is_mirrored: Bool) -> Bool {
+  clicked = @punched_at(at) else return false
+  reflected = if is_mirrored { @punched_at(at.mirrored()) } else { none }
+  for i in reverse 0..@punches.size {
+    if i == clicked or reflected == i { _ = @punches.remove(i) }
+  }
+
   true
+}
+
+// Which of the punches made the hole that this point is in, or on the rim of.
+fn Heart.punched_at(self, at: Point) -> Int? {
+  @punched().find_where(cut => cut is some(hole) and hole.center.distance(at) <= hole.radius + hair)
+}
+
+// Rounding could cut one of a borderline pair and not the other, so neither is kept. That isn't
+// left to `holes`, which has to draw a saved design as it always has.
+fn Heart.drop_borderline(edit self) {
+  edge = @outline.points()
+  var kept = List<Punch>(), holes = List<Hole>()
+  for punch in @punches {
+    if punch.hole().is_borderline(edge, holes) { continue }
+    kept.push(punch)
+    if punch.hole().fitted(edge, holes) is some(hole) { holes.push(hole) }
+  }
+
+  @punches = kept
 }

@@ -176,6 +176,7 @@ test "a click mends just the holes that it and its reflection were seen to be in
       _ = wanted.punches.remove(index else panic("a solid heart's holes are all punched"))
     }
 
+    wanted.drop_borderline()
     expect heart == wanted
   }
 }

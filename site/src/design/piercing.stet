@@ -10,6 +10,9 @@ const hem = 0.055
 const bridge = 0.016
 const smallest_radius = 0.018
 
+// A length and its reflection are rounded differently, but by far less than this.
+pub const hair = 1e-9
+
 pub table Motif | label: Str {
   bead          | "Bead"
   star          | "Star"
@@ -42,12 +45,22 @@ pub fn Hole.points(self) -> List<Point> {
 
 // The hole, made smaller if that lets it fit. It's none if there's too little room.
 pub fn Hole.fitted(self, outline: [Point], others: [Hole]) -> Hole? {
+  radius = @radius_among(outline, others)
+  if radius < smallest_radius { none } else { Hole { ..self, radius } }
+}
+
+// Whether it's only rounding that decides if there's room.
+pub fn Hole.is_borderline(self, outline: [Point], others: [Hole]) -> Bool {
+  (@radius_among(outline, others) - smallest_radius).abs() < hair
+}
+
+fn Hole.radius_among(self, outline: [Point], others: [Hole]) -> F64 {
   var radius = min(@radius, depth_in(outline, @center) - hem)
   for other in others {
     radius = min(radius, @center.distance(other.center) - other.radius - bridge)
   }
 
-  if radius < smallest_radius { none } else { Hole { ..self, radius } }
+  radius
 }
 
 pub table Pattern | label: Str {
