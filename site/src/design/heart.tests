@@ -185,7 +185,7 @@ test "a click mends just the holes that it and its reflection were seen to be in
 test "rounding doesn't treat the two sides differently" {
   clicks: List<(F64, Percent)> = each(
     // The last is on the very rim of a hole.
-    [(6, 8), (3, 8)],
+    [(6, 8), (-3, 8)],
     // The pair has just the least room that will do.
     [(0, 28), (7, 35)],
     // So has the outer pair, once the middle hole has gone and the inner pair has grown.
