@@ -5,18 +5,19 @@ import { inOneTab } from "./support/chromium.mjs";
 
 const [width, height] = [1200, 900];
 
-// Counts the pixels of each ink in each of these elements, in a picture of the window.
+// Counts the pixels of each ink in each of these elements, in a picture of the window. A pixel
+// counts once it's about half inked, whether the ground is light or dark.
 async function countInks({ pixels }, [png, selector, width, height]) {
   const values = pixels(await createImageBitmap(new Blob([Uint8Array.fromBase64(png)])), width, height);
   return [...document.querySelectorAll(selector)].map((element) => {
     const box = element.getBoundingClientRect();
-    const counts = { pink: 0, blue: 0, violet: 0 };
+    const counts = { pink: 0, blue: 0, violet: 0, paper: 0 };
     for (let y = Math.floor(box.top); y < box.bottom; y++) {
       for (let x = Math.floor(box.left); x < box.right; x++) {
         const [red, green, blue] = values.subarray(4 * (y * width + x));
-        if (red > 220 && red - green > 60 && blue > 120) counts.pink++;
-        else if (blue > 190 && blue - red > 60 && blue - green > 50) counts.blue++;
-        else if (blue > 120 && blue - red > 30 && red > green) counts.violet++;
+        if (red - green > 90) counts.pink++;
+        else if (blue - green > 60) counts[red > green ? "violet" : "blue"]++;
+        else if (Math.min(red, green, blue) > 220) counts.paper++;
       }
     }
     return counts;
@@ -64,4 +65,25 @@ await inOneTab(async (run, command) => {
       assert.ok(pink.pink > 300 && blue.blue > 300, `A dot is missing with ${sheet} chosen, when ${scheme}`);
     }
   }
+
+  // Every picture on the page keeps its inks. The large ones keep their paper too.
+  const pictures = "#stage, #bench, .emblem, .swatch, .easel img";
+  const faded = new Set();
+  await choose("A4");
+  await run(({ enterWidth }) => enterWidth(400));
+  for (const step of await run(() => [...document.querySelectorAll("[role=tab]")].map((tab) => tab.textContent))) {
+    await choose(step);
+    await setTheme("none", "light");
+    const names = await run((_, all) => [...document.querySelectorAll(all)].map((each) => each.id || each.parentNode.textContent), pictures);
+    const usual = await inksIn(pictures);
+    for (const scheme of ["dark", "light"]) {
+      await setTheme("active", scheme);
+      for (const [i, found] of (await inksIn(pictures)).entries()) {
+        const ink = ({ pink, blue, violet }) => pink + blue + violet;
+        const lostPaper = usual[i].paper > 5000 && found.paper < 0.7 * usual[i].paper;
+        if (ink(found) <= 0.7 * ink(usual[i]) || lostPaper) faded.add(`${names[i]}, when ${scheme}`);
+      }
+    }
+  }
+  assert.deepEqual([...faded], [], "These pictures lose their inks");
 });
