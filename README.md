@@ -42,6 +42,8 @@ It's written in Stet, whose pages are experimental. It has only been tried in Ch
 - **A thin line of bare paper parts a heart from the stand's pink post.** It's taken from the post.
 - **With Mirror on, a click mends the hole that it's in, and any that its reflection is in,** as they
   were seen at the click. Holes that were only ever punched and mended with Mirror on are symmetrical.
+- **In a contrast theme, dark or light, the pictures show in their own inks.** The words and the
+  controls take the theme's colors.
 - **Sliders show their numbers.**
 - **The print keeps up with a drag.** After a drag of any slider in Print, however long, it shows the
   last value within the time of about three redraws. It may skip values on the way. A download always
@@ -246,6 +248,10 @@ anything else is printed; and in pixels for one, on the scales and in the Weighi
 Only tested, for generated ornaments and settings: that all the ink of a weighing, a pendant or a
 collar is on the paper, and that none reaches the top or the bottom of a border. A pendant's cord
 runs off the top edge, which it hangs from.
+
+**The scales can be seen.**
+Only tested: in pixels, with Chromium's emulated contrast themes, that every picture keeps its inks, and
+that the comb shows.
 
 **The design is kept, and the keyboard can make all of it.**
 Only tested: that an edit outlasts a reload, and a kill of the browser six seconds later; and that the

@@ -150,6 +150,15 @@ h1 .heart { color: #e82492; }
   .keys { display: none; }
 }
 
+/* A contrast theme replaces every background, and inks can't be seen without their paper. */
+
+@media (forced-colors: active) {
+  .easel:not(.printing)::before { content: ""; grid-area: 1 / 1; }
+  .easel::before, .map, .swatch { forced-color-adjust: none; background: var(--paper); }
+  .swatch { border-radius: 1rem; box-shadow: 0 0 0 2px var(--paper); }
+  .ledger { margin-top: 0.4rem; }
+}
+
 /* On a phone, the scales stay in view while the tools scroll beneath them. */
 
 @media (max-width: 52rem) {
