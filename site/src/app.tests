@@ -1,5 +1,6 @@
-import test_tabs { css, open_blank_tab, open_tab, wait }
-import ./reading { area_of, beam_angle, figures, is_balanced, open_settled, settle }
+import test_tabs { BrowserTab, css, open_blank_tab, open_tab, wait }
+import ./design/pattern_book { Sample }
+import ./reading { area_of, beam_angle, figures, is_balanced, open_settled, open_with, settle }
 
 with test_tabs
 
@@ -69,6 +70,42 @@ test "every step fits a phone" {
     tab.click(step)
     expect not tab.overflows_horizontally(css("html, [role=tabpanel], .choices button"))
   }
+}
+
+// What keeps the scales or their figures from being seen, in a window of this size.
+fn faults_at(tab: BrowserTab, width: Int, height: Int) -> List<Text> {
+  tab.resize(width, height)
+  (easel, weights) = (tab.bounding_box(css(".easel")), tab.bounding_boxes(css(".ledger b")))
+  parts = tab.bounding_boxes(css("#stage, .lifter, .ledger b, .verdict, .tools"))
+  var faults = List<Str>()
+  if tab.bounding_box(css("#stage")).height < 170 { faults.push("the scales are too small") }
+  if tab.overflows_horizontally(css("html")) { faults.push("it scrolls sideways") }
+  if weights.any(weight => parts.count(part => part.overlaps(weight)) > 1) {
+    faults.push("a weight is covered")
+  }
+
+  if weights.any(it => {
+    it.x < easel.x
+      or it.x + it.width > easel.x + easel.width
+      or it.y + it.height > easel.y + easel.height
+  }) {
+    faults.push("a weight runs off the easel")
+  }
+
+  faults.map(fault => "{width} × {height}: {fault}")
+}
+
+test "the long procession and its eight weights can be seen on a phone" {
+  set_time_limit(5m)
+  tab = open_with(Sample.procession.design())
+  settle()
+  for (width, height) in [(844, 340), (915, 330), (844, 390), (932, 430), (320, 640), (1440, 900)] {
+    expect faults_at(tab, width, height) == [] and tab.count(css(".ledger b")) == 8
+  }
+
+  // A large window has room for the figures' names, beside tools that are 360 px wide.
+  expect tab.bounding_box(css("#stage")).width == 1020
+  expect tab.bounding_boxes(css(".ledger li")).all(row => 27 < row.height < 30)
 }
 
 test "random use never breaks the page" {
