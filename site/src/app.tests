@@ -1,4 +1,6 @@
 import test_tabs { BrowserTab, css, open_blank_tab, open_tab, wait }
+import ./design/design { Design, Tier, most_beams }
+import ./design/heart { Heart }
 import ./design/pattern_book { Sample }
 import ./reading { area_of, beam_angle, figures, is_balanced, open_settled, open_with, settle }
 
@@ -106,6 +108,25 @@ test "the long procession and its eight weights can be seen on a phone" {
   // A large window has room for the figures' names, beside tools that are 360 px wide.
   expect tab.bounding_box(css("#stage")).width == 1020
   expect tab.bounding_boxes(css(".ledger li")).all(row => 27 < row.height < 30)
+}
+
+// The sizes lie on both sides of each place where the layout changes.
+test "the scales and their figures can be seen in any window from 320 px square" {
+  set_time_limit(10m)
+  beams = each(1..=most_beams)
+  tiers = List.filled_by(beams, i => Tier {
+    answer: if i == 0 { :plume } else { :twin },
+    heart: Heart { size: 100 },
+  })
+
+  tab = open_with(Design { tiers })
+  settle()
+  var faults = List<Text>()
+  for width in [320, 360, 480, 832, 833, 1000, 1920] {
+    for height in [320, 400, 480, 481, 900] { faults.append(faults_at(tab, width, height)) }
+  }
+
+  expect faults == [] and tab.count(css(".ledger b")) == 2 * beams
 }
 
 test "random use never breaks the page" {
