@@ -44,6 +44,8 @@ It's written in Stet, whose pages are experimental. It has only been tried in Ch
   were seen at the click. Holes that were only ever punched and mended with Mirror on are symmetrical.
 - **In a contrast theme, dark or light, the pictures show in their own inks.** The words and the
   controls take the theme's colors.
+- **In any window of 320 × 320 or more, the scales are at least 170 px high,** and every figure is whole
+  and uncovered. The page may scroll down, but not sideways.
 - **Sliders show their numbers.**
 - **The print keeps up with a drag.** After a drag of any slider in Print, however long, it shows the
   last value within the time of about three redraws. It may skip values on the way. A download always
@@ -119,6 +121,8 @@ It's written in Stet, whose pages are experimental. It has only been tried in Ch
   own edge. One may be smaller than the other or left out, and may be mended without it.
 - **A hole that was cut small for want of room grows when its neighbor is mended.** That can squeeze
   out a hole that was punched after it.
+- **The scales' 170 px is the height of their stage.** They're drawn whole and in proportion, so in a
+  narrow window a wide ornament doesn't fill it. At 320 px, The long procession is about 120 px high.
 - **Grain and slip are scaled with the picture.** A pendant's cord runs on through the bleed.
 - **At Fit the Width field is empty,** and hints at the width. A typed Width may have its comma: 1,469.
 - **Paper starts upright.** The chosen page isn't saved, and doesn't come back once it has gone.
@@ -251,7 +255,8 @@ runs off the top edge, which it hangs from.
 
 **The scales can be seen.**
 Only tested: in pixels, with Chromium's emulated contrast themes, that every picture keeps its inks, and
-that the comb shows.
+that the comb shows; and for one to four beams in 35 sizes of window, that the stage has its height, and
+no weight is covered or off the easel.
 
 **The design is kept, and the keyboard can make all of it.**
 Only tested: that an edit outlasts a reload, and a kill of the browser six seconds later; and that the

@@ -36,17 +36,21 @@ h1 .heart { color: #e82492; }
 /* The scales */
 
 .easel {
+  --least-height: 170px;
   position: relative;
   flex: 1;
   min-width: 0;
   display: grid;
-  grid-template: minmax(0, 1fr) auto / minmax(0, 1fr);
+  grid-template: minmax(var(--least-height), 1fr) auto / minmax(0, 1fr);
   background: var(--paper);
   border-radius: 3px;
   box-shadow: 0 1px 2px #4a351433, 0 10px 28px -12px #4a351466;
 }
 
-#stage, .plate { position: relative; grid-area: 1 / 1; width: 100%; height: 100%; user-select: none; }
+/* If the window has no room for both the scales and their figures, the page scrolls. */
+.easel:not(.printing) { min-height: min-content; }
+
+#stage, .plate { position: relative; grid-area: 1 / 1; width: 100%; height: 100%; contain: size; user-select: none; }
 .plate { mix-blend-mode: multiply; stroke-linecap: round; stroke-linejoin: round; }
 #stage.combing { cursor: grab; touch-action: none; }
 #stage:focus-visible { outline-offset: -6px; }
@@ -56,10 +60,12 @@ h1 .heart { color: #e82492; }
 .lifter { position: absolute; top: 1rem; right: 1rem; }
 .lifter:not(.primary), [role="tabpanel"] > button:not(.primary), .row > button:not(.primary) { background: var(--paper); border: 1px solid var(--rule); color: inherit; }
 
-.ledger { list-style: none; margin: 0; padding: 0 1rem 1rem; display: grid; gap: 0.2rem; }
-.ledger li { display: grid; grid-template-columns: 1fr 7rem 1fr; align-items: baseline; gap: 1rem; margin: 0; }
+.ledger { --figure: 1.35rem; --middle: 7rem; --gap: 1rem; container-type: inline-size; list-style: none; margin: 0; padding: 0 1rem 1rem; display: grid; gap: 0.2rem; }
+.ledger li { display: grid; grid-template-columns: 1fr var(--middle) 1fr; align-items: baseline; gap: var(--gap); margin: 0; }
 .ledger .side:first-child { text-align: right; }
-.ledger b { font: 600 1.35rem var(--font-heading); font-variant-numeric: lining-nums tabular-nums; white-space: nowrap; }
+
+/* Two of the longest figures are about 13 ems wide. In a broader font than that, the unit can wrap. */
+.ledger b { display: inline-block; font: 600 min(var(--figure), (100cqi - var(--middle) - 2 * var(--gap)) / 13) var(--font-heading); font-variant-numeric: lining-nums tabular-nums; }
 .ledger small { margin: 0 0.4rem; color: inherit; }
 .ledger small, .verdict { font-size: 0.72rem; font-weight: 600; letter-spacing: 0.1em; text-transform: uppercase; }
 
@@ -115,7 +121,7 @@ h1 .heart { color: #e82492; }
 
 /* The print */
 
-.easel.printing { padding: 1rem 1rem 0; background: #2c1d5c; }
+.easel.printing { --least-height: 0px; padding: 1rem 1rem 0; background: #2c1d5c; }
 .easel .zoomable-frame { background: none; border: 0; border-radius: 0; }
 .easel:has(.map) { grid-template-columns: minmax(0, 1fr) auto; column-gap: 1rem; }
 .easel > footer { grid-column: 1 / -1; padding: 0.6rem; text-align: center; font: italic 1.05rem var(--font-heading); color: var(--paper); }
@@ -168,23 +174,18 @@ h1 .heart { color: #e82492; }
 
   h1 { width: 100%; font-size: 1.55rem; text-align: center; }
 
-  .easel { flex: none; grid-template-rows: min(74vw, 36dvh) auto; }
+  .easel { flex: none; grid-template-rows: max(var(--least-height), min(74vw, 36dvh)) auto; }
   .easel.printing { padding: 0.5rem 0.5rem 0; }
   .easel:has(.map) { column-gap: 0.5rem; }
   .easel > footer { font-size: 0.9rem; }
   .map { --room: clamp(5rem, 1.2rem * max(var(--columns), var(--rows)), 9.5rem); }
-  .lifter { top: 0.4rem; right: 0.4rem; min-height: 1.8rem; padding: 0 0.6rem; font-size: 0.75rem; }
-
-  .ledger { padding: 0 0.4rem 0.5rem; }
-  .ledger li { grid-template-columns: 1fr 5.8rem 1fr; gap: 0.5rem; }
-  .ledger b { font-size: 1rem; }
-  .ledger small { position: absolute; left: 0; clip-path: inset(50%); }
-  .verdict { padding: 0; font-size: 0.62rem; }
 
   .tools { width: auto; }
 }
 
-@media (max-width: 52rem) and (orientation: portrait) {
+/* In a short window, scales that stayed in view would leave the tools no room. */
+
+@media (max-width: 52rem) and (orientation: portrait) and (min-height: 30rem) {
   .easel { position: sticky; top: 0; z-index: 2; }
   html { scroll-padding-top: 50dvh; }
   html:has(.map) { scroll-padding-top: 60dvh; }
@@ -194,9 +195,24 @@ h1 .heart { color: #e82492; }
   .easel { grid-template-rows: 70dvh auto; }
 }
 
-/* On a phone, held either way, the zoom buttons have a row of their own under the page. */
+/* A large phone that's held sideways keeps the tools beside the scales, with less to spare round them. */
+
+@media (width > 52rem) and (max-height: 30rem) {
+  .studio { padding: 0 0.6rem 0.6rem; }
+  .studio > header { padding: 0.2rem 0; }
+  .easel { --least-height: 190px; }
+  .tools { width: 20rem; }
+}
+
+/* On a phone, held either way, the figures are compact, and the zoom buttons have a row of their own under the page. */
 
 @media (max-width: 52rem), (max-height: 30rem) {
+  .lifter { top: 0.4rem; right: 0.4rem; min-height: 1.8rem; padding: 0 0.6rem; font-size: 0.75rem; }
+
+  .ledger { --figure: 1rem; --middle: 5.8rem; --gap: 0.5rem; padding: 0 0.4rem 0.5rem; }
+  .ledger small { position: absolute; left: 0; clip-path: inset(50%); }
+  .verdict { padding: 0; font-size: 0.62rem; }
+
   .easel .zoomable { display: grid; grid-template: minmax(0, 1fr) auto / minmax(0, 1fr); row-gap: 0.25rem; }
   .easel .zoomable > .zoomable-buttons { position: static; justify-self: end; }
 }
