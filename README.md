@@ -50,6 +50,7 @@ It's written in Stet, whose pages are experimental. It has only been tried in Ch
 - **The print keeps up with a drag.** After a drag of any slider in Print, however long, it shows the
   last value within the time of about three redraws. It may skip values on the way. A download always
   has the last value.
+- **Every saved design goes on downloading exactly as it did.**
 - **A PNG is the same size on paper as its SVG.** It records 10,000 pixels to the meter.
 - **Only one design is kept, and Undo doesn't outlast a reload** or an edit in another tab. That's a
   limit: the pattern book replaces the design, choosing another form clears that plume's combing and
@@ -62,6 +63,8 @@ It's written in Stet, whose pages are experimental. It has only been tried in Ch
 - **Barbs and quills thicken steadily as it rises.** On the scales, a plume's line at 50 is one and a
   half times its line at 0, and at 100 it's twice that line, to within 20%. The plume keeps its form,
   its kind and number of feathers, and its combing, and can be combed at any Boldness.
+- **A small, crowded plume may lose its feathers' shapes when it's bold,** and become loose dashes.
+- **A wall may gain or lose rows as Boldness changes.**
 - **With every Boldness at 0, every download is as it was before there was a Boldness.** Older designs,
   the pattern book's designs and a new beam's plume all start at 0.
 - **It's saved with the design, and one drag is one Undo.** Choosing another form or feather leaves it

@@ -1,5 +1,8 @@
 # Reviews
 
+All five bugs below have since been fixed, and the owner has settled the three questions. README.md says
+what holds today.
+
 ## 2027-01-08, a second look, of 09ac58c
 
 Four more bugs were found. The code is as it was in the review below, whose bug is still open. All of
