@@ -1,0 +1,49 @@
+// Works the page through the browser's own input. A script's `click()` isn't the same: it moves no
+// focus, and reaches a control that a person couldn't.
+const keyCodes = { Enter: 13, " ": 32, ArrowLeft: 37, ArrowRight: 39, a: 65, z: 90 };
+
+export function personAt(run, command) {
+  // Scrolls a control into view, and returns a point on it.
+  const pointOn = (label) => run(async ({ until, controls }, label) => {
+    const found = await until(() => controls(label)[0], label);
+    const control = found.control ?? found;
+    control.scrollIntoView({ block: "nearest" });
+    const { left, top, width, height } = control.getBoundingClientRect();
+    return { x: left + width * (control.type === "range" ? 0.8 : 0.5), y: top + height / 2 };
+  }, label);
+
+  async function click(label) {
+    const point = await pointOn(label);
+    await command("Input.dispatchMouseEvent", { type: "mouseMoved", ...point });
+    for (const type of ["mousePressed", "mouseReleased"]) {
+      await command("Input.dispatchMouseEvent", { type, ...point, button: "left", clickCount: 1 });
+    }
+  }
+
+  async function tap(label) {
+    await command("Input.dispatchTouchEvent", { type: "touchStart", touchPoints: [await pointOn(label)] });
+    await command("Input.dispatchTouchEvent", { type: "touchEnd", touchPoints: [] });
+  }
+
+  // The keys are written as "Enter" or "Ctrl+z".
+  async function press(keys) {
+    const [key, modifier] = keys.split("+").toReversed();
+    const event = { key, modifiers: modifier === "Ctrl" ? 2 : 0, windowsVirtualKeyCode: keyCodes[key] };
+    await command("Input.dispatchKeyEvent", { type: "keyDown", ...event, text: { Enter: "\r", " ": " " }[key] });
+    await command("Input.dispatchKeyEvent", { type: "keyUp", ...event });
+  }
+
+  async function pressOn(label, keys) {
+    await run(async ({ until, controls }, label) => (await until(() => controls(label)[0], label)).focus(), label);
+    await press(keys);
+  }
+
+  async function enterWidth(width) {
+    await click("Width");
+    await press("Ctrl+a");
+    await command("Input.insertText", { text: `${width}` });
+    await press("Enter");
+  }
+
+  return { click, tap, press, pressOn, enterWidth };
+}
