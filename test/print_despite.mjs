@@ -1,10 +1,11 @@
 #!/usr/bin/env node
-// Works every control in turn while "Print all pages" is busy. Whatever is changed, one dialog opens,
-// on the pages that were on the screen at the last press.
+// Works every control in turn while "Print all pages" is busy, by script, mouse, finger and keys.
+// Whatever is changed, one dialog opens, on the pages that were on the screen at the last press.
 import assert from "node:assert/strict";
 import { inOneTab } from "./support/chromium.mjs";
 import { watchDialogs } from "./support/dialogs.mjs";
 import { pagesOf } from "./support/pdf.mjs";
+import { personAt } from "./support/person.mjs";
 
 // Sets up a border on two pink pages, and returns the label of every control that's then on the page.
 async function twoPages({ press, slide, enterWidth }) {
@@ -42,23 +43,43 @@ async function printDespite(tools, [label, mayPressAgain]) {
   return { dialogs, isPressedAgain };
 }
 
-await inOneTab(async (run, command) => {
+// The same, by a person who uses one of "click", "tap" and "operate" throughout.
+async function printByHandDespite(run, person, way, [label, mayPressAgain]) {
+  const work = person[way];
+  await run(() => holdLastPage());
+  await work("Print all pages");
+  if (label === "Width") await person.enterWidth(400);
+  else for (const each of label === "Pattern book" ? [label, "Lace for lace"] : [label]) await work(each);
+  const isPressedAgain = mayPressAgain && (await run(({ controls }) => controls("Print all pages").length > 0));
+  if (isPressedAgain) await work("Print all pages");
+  return { dialogs: await run(() => dialogsOpened()), isPressedAgain };
+}
+
+const spoilersBy = (way) => inOneTab(async (run, command) => {
   await run(watchDialogs);
   const labels = await run(twoPages);
   const atFirst = await run(pagesOnScreen);
   assert.ok(labels.length > 30 && atFirst.length === 2);
+  const person = personAt(run, command);
+  const print = (attempt) => (way === "script" ? run(printDespite, attempt) : printByHandDespite(run, person, way, attempt));
   const spoilers = [];
   for (const [i, label] of labels.entries()) {
     for (const mayPressAgain of i % 3 === 0 ? [false, true] : [false]) {
       await run(twoPages);
-      const { dialogs, isPressedAgain } = await run(printDespite, [label, mayPressAgain]);
+      const { dialogs, isPressedAgain } = await print([label, mayPressAgain]);
       const wanted = isPressedAgain ? await run(pagesOnScreen) : atFirst;
-      if (JSON.stringify(dialogs) !== JSON.stringify([wanted])) spoilers.push(isPressedAgain ? `${label} and a second press` : label);
+      if (JSON.stringify(dialogs) !== JSON.stringify([wanted])) spoilers.push(`${label} by ${way}${isPressedAgain ? " and a second press" : ""}`);
     }
   }
-  assert.deepEqual(spoilers, [], "These spoil the printing");
+  return spoilers;
+});
 
-  // Pages that have left the screen are all that's printed, and they go when the dialog closes.
+const spoilers = await Promise.all(["script", "click", "tap", "operate"].map(spoilersBy));
+assert.deepEqual(spoilers.flat(), [], "These spoil the printing");
+
+// Pages that have left the screen are all that's printed, and they go when the dialog closes.
+await inOneTab(async (run, command) => {
+  await run(watchDialogs);
   for (const label of ["Blue sheet", "Comb"]) {
     await run(twoPages);
     await run(printDespite, [label, false]);

@@ -38,6 +38,12 @@ export function personAt(run, command) {
     await press(keys);
   }
 
+  // Works any control by the key that suits it.
+  async function operate(label) {
+    const type = await run(async ({ until, controls }, label) => (await until(() => controls(label)[0], label)).control?.type, label);
+    await pressOn(label, { range: "ArrowRight", checkbox: " " }[type] ?? "Enter");
+  }
+
   async function enterWidth(width) {
     await click("Width");
     await press("Ctrl+a");
@@ -45,5 +51,5 @@ export function personAt(run, command) {
     await press("Enter");
   }
 
-  return { click, tap, press, pressOn, enterWidth };
+  return { click, tap, press, pressOn, operate, enterWidth };
 }
