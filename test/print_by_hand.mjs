@@ -16,9 +16,8 @@ async function wordsPrinted() {
 await inOneTab(async (run, command) => {
   await command("Emulation.setDeviceMetricsOverride", { width: 1440, height: 900, deviceScaleFactor: 1, mobile: false });
   await run(watchDialogs);
-  const { click, tap, press, pressOn, enterWidth } = personAt(run, command);
+  const { click, clickAll, tap, press, pressOn, enterWidth } = personAt(run, command);
   const texts = (selector) => run((_, selector) => [...document.querySelectorAll(selector)].map((it) => it.textContent.trim()), selector);
-  const clickAll = async (...labels) => { for (const label of labels) await click(label); };
 
   // The paper and the Width are the last two edits. The dialog is closed at the end.
   async function printsDespite(meanwhile, { ink = "Pink", pressButton = click } = {}) {

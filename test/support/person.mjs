@@ -20,6 +20,10 @@ export function personAt(run, command) {
     }
   }
 
+  async function clickAll(...labels) {
+    for (const label of labels) await click(label);
+  }
+
   async function tap(label) {
     await command("Input.dispatchTouchEvent", { type: "touchStart", touchPoints: [await pointOn(label)] });
     await command("Input.dispatchTouchEvent", { type: "touchEnd", touchPoints: [] });
@@ -51,5 +55,5 @@ export function personAt(run, command) {
     await press("Enter");
   }
 
-  return { click, tap, press, pressOn, operate, enterWidth };
+  return { click, clickAll, tap, press, pressOn, operate, enterWidth };
 }
