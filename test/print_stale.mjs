@@ -50,3 +50,27 @@ await inOneTab(async (run, command) => {
   await click("Comb");
   assert.equal((await ownPrint()).length, sheets.Comb, "Old pages are printed after a quiet wait");
 });
+
+// However the screen moves on, in the wait or after it, any pages that are left are those that it shows.
+await inOneTab(async (run, command) => {
+  await run(watchDialogs);
+  const { click, clickAll } = personAt(run, command);
+  const onScreen = () => run(() => [document.querySelector("#proof")?.alt, document.querySelector(".caption")?.textContent].join());
+  const stale = [];
+  for (const meanwhile of [[], ["Blue sheet"], ["Comb"], ["Picture only"], ["Comb", "Print"]]) {
+    for (const later of [[], ["Hang"], ["Print"], ["Print", "Pendant"]]) {
+      // A browser may never say that its dialog has closed, and then only the next click shows it.
+      for (const isCloseHeard of later.length > 0 ? [true, false] : [true]) {
+        await clickAll("Print", "Border", "A4", "Pink sheet");
+        const atPress = await onScreen();
+        await run(() => holdLastPage());
+        await clickAll("Print all pages", ...meanwhile);
+        if ((await run(() => dialogsOpened())).length > 0 && isCloseHeard) await run(() => closeDialog());
+        await clickAll(...later);
+        const hasPages = await run(() => document.querySelector(".printout") !== null);
+        if (hasPages && (await onScreen()) !== atPress) stale.push([...meanwhile, isCloseHeard ? "close" : "close unheard", ...later].join(", "));
+      }
+    }
+  }
+  assert.deepEqual(stale, [], "These leave old pages behind");
+});
