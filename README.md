@@ -134,7 +134,8 @@ It's written in Stet, whose pages are experimental. It has only been tried in Ch
 - **On a phone, the zoom buttons stay under the page when it's zoomed too.**
 - **"Print all pages" is only offered on paper.** The print dialog has to be left at 100%, with no
   margins. Until the print changes or Print is left, the browser's own Print gives those pages too.
-- **Leaving Print doesn't call off "Print all pages".** The dialog still opens, on those pages.
+- **Leaving Print, or going back to Picture only, doesn't call off "Print all pages".** The dialog still
+  opens, on the pages as they were at the press, and the screen stays where it was taken.
 
 ## The rules, and how they're kept
 
@@ -223,8 +224,9 @@ and off the edge. The names are in the device's font.
 All three are the same SVG file.
 Only tested: in pixels, that the downloads and the pages that are sent to print equal the page's image;
 from Chromium's PDF, on every paper, that those pages alone are printed, in order and at true size; and
-that the dialog gets the pages of the last press, with each of the controls worked during the wait.
-No real printer has been tried.
+that one dialog gets the pages of the last press, with each of the controls worked during the wait, by
+mouse, finger and keys. That dialog is a stand-in. Chromium's own is tried after Comb and Picture only,
+for its count of pages. No real printer has been tried, and no phone's dialog.
 
 **The warning about barbs is true, and its button ends it.**
 Proved: once the finest line has been found, the figure is that line at the printed width, rounded down,

@@ -50,6 +50,12 @@ export function inOneTab(use) {
   return withServer((scratch, server) => open(scratch, server, use));
 }
 
+// The same, in a browser that has all of its own dialogs, on a screen that isn't there. `use` also gets
+// a function that sends a command to the browser, or to any of its sessions.
+export function inOneWindow(use) {
+  return withServer((scratch, server) => open(scratch, server, use, ["--ozone-platform=headless", "--ozone-override-screen-size=1440,900", "--no-first-run"]));
+}
+
 // Gives `use` a function like inPage. Its visits share a profile, and each ends as a crash would.
 export function onOneDevice(use) {
   return withServer((scratch, server) => use((run, argument) => open(scratch, server, (call) => call(run, argument))));
@@ -66,8 +72,8 @@ async function withServer(use) {
   }
 }
 
-async function open(scratch, server, use) {
-  const flags = ["--headless", "--no-sandbox", "--remote-debugging-pipe", `--user-data-dir=${scratch}`];
+async function open(scratch, server, use, display = ["--headless"]) {
+  const flags = [...display, "--no-sandbox", "--remote-debugging-pipe", `--user-data-dir=${scratch}`];
   const stdio = ["ignore", "ignore", "ignore", "pipe", "pipe"];
   const browser = spawn(process.env.CHROME_PATH ?? "chromium", flags, { stdio, detached: true, timeout: 480_000 });
   const exited = once(browser, "exit");
@@ -78,7 +84,7 @@ async function open(scratch, server, use) {
     const { sessionId } = await send("Target.attachToTarget", { targetId, flatten: true });
     await send("Page.navigate", { url: `http://127.0.0.1:${server.address().port}/` }, sessionId);
     const command = (method, params) => send(method, params, sessionId);
-    return await use((run, argument) => evaluate(command, run, argument), command);
+    return await use((run, argument) => evaluate(command, run, argument), command, send);
   } finally {
     // The browser leads a group of its own, so this also ends the helper that writes its storage.
     process.kill(-browser.pid, "SIGKILL");

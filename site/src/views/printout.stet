@@ -1,5 +1,6 @@
 // Sends every page to the browser's print dialog. While they're here, style.css prints nothing
 // else.
+import browser
 import icons { Icon }
 import widgets/toasts
 import ../art/sheet { Sheet }
@@ -56,9 +57,11 @@ action print_all() {
     }
   }
 
-  // The dialog only opens once this action is over, and by now the screen may show something else.
+  // By now the screen may show something else.
   @kept_for = order_on_screen()
-  Window.print()
+
+  // This is the browser's own call. Stet's `Window.print` does nothing once the button has gone.
+  window.print()
 }
 
 // Once the dialog has closed, the browser's own Print mustn't give pages that aren't on the screen.
