@@ -65,9 +65,10 @@ action print_all() {
 }
 
 // Once the dialog has closed, the browser's own Print mustn't give pages that aren't on the screen.
+// A browser may not say that it has closed, but the page can't be pressed until it has.
 task hear_dialog_close {
   loop {
-    await Window.wait_for(["afterprint"])
+    await Window.wait_for(["afterprint", "pointerdown", "keydown"])
     @kept_for = @sent
   }
 }
