@@ -92,8 +92,9 @@ It's written in Stet, whose pages are experimental. It has only been tried in Ch
 - **"Print all pages" never opens a dialog on anything but all the pages of one sheet.** They're as they
   were when the button was pressed, whatever is changed during the wait. If it's pressed again, the
   later press counts.
-- **Once the dialog has closed, the browser's own Print never gives pages that the screen has moved on
-  from.**
+- **Every press of "Print all pages" ends in one dialog or in a notice,** unless a later press takes its
+  place. Once the dialog has closed, or the printing is called off, the browser's own Print never gives
+  pages that the screen has moved on from.
 - **Print shows the finest line of any plume in any copy,** rounded down to 0.01 mm. A plume's line is
   twice its area, divided by the length of its strokes' outlines. Under 0.2 mm there's a warning. On
   paper a button offers the least Width that ends it, or if the limits rule that out, the warning
@@ -138,6 +139,8 @@ It's written in Stet, whose pages are experimental. It has only been tried in Ch
   margins. Until the print changes or Print is left, the browser's own Print gives those pages too.
 - **Leaving Print, or going back to Picture only, doesn't call off "Print all pages".** The dialog still
   opens, on the pages as they were at the press, and the screen stays where it was taken.
+- **Only the browser can call the printing off,** by failing to draw a page, or by opening no dialog
+  within five seconds of being asked. A notice says which.
 
 ## The rules, and how they're kept
 
@@ -230,9 +233,10 @@ that one dialog gets the pages of the last press, with each of the controls work
 mouse, finger and keys. That dialog is a stand-in. Chromium's own is tried after Comb and Picture only,
 for its count of pages. No real printer has been tried, and no phone's dialog.
 
-**The browser's own Print gives no old pages.**
-Only tested: for changes during the wait and after it, that any pages which are left are those on the
-screen. If a browser doesn't say that its dialog has closed, they go at the next click, tap or key.
+**A press ends in a dialog or a notice, and leaves no old pages.**
+Only tested: that there's a notice if the browser can't draw a page or ignores the call to print; and for
+changes during the wait and after it, that any pages which are left are those on the screen. If a browser
+doesn't say that its dialog has closed, old pages go at the next click, tap or key.
 
 **The warning about barbs is true, and its button ends it.**
 Proved: once the finest line has been found, the figure is that line at the printed width, rounded down,

@@ -26,6 +26,9 @@ await inOneWindow(async (run, command, send) => {
       return (await send("Runtime.evaluate", { expression, returnByValue: true }, sessionId)).result.value;
     };
     const count = await until(() => inDialog((find) => parseInt(find(".summary")?.textContent)), "its pages");
+
+    // It's open for longer than the page would wait for it.
+    await sleep(6000);
     await inDialog((find) => void setTimeout(() => find(".cancel-button").click()));
     await until(async () => !(await dialog()), "it to close");
     return count;
@@ -48,6 +51,7 @@ await inOneWindow(async (run, command, send) => {
     await run(() => void setTimeout(release));
     assert.equal(await cancelDialog(), 45, `The dialog didn't have the pages after ${label}`);
     await run(({ until }) => until(() => !document.querySelector(".printout"), "the pages to go"));
+    await sleep(500);
     assert.equal(await run(() => document.querySelector("[data-kind]")?.textContent), undefined);
   }
 });

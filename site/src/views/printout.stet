@@ -43,6 +43,7 @@ action print_all() {
   restart if running
 
   order = order_on_screen() else return
+  give_up_on_dialog.stop()
   @sent = order
   await next_draw()
   for page in order.tiling.pages() {
@@ -59,9 +60,29 @@ action print_all() {
 
   // By now the screen may show something else.
   @kept_for = order_on_screen()
+  give_up_on_dialog()
 
   // This is the browser's own call. Stet's `Window.print` does nothing once the button has gone.
   window.print()
+}
+
+// A browser that won't print doesn't say so. This runs out unless the dialog opens.
+action give_up_on_dialog() {
+  restart if running
+
+  await sleep(5s)
+  @kept_for = @sent
+  toasts.show(
+    "This browser didn’t open its print dialog. The pages can still be downloaded.",
+    kind: :error,
+  )
+}
+
+task hear_dialog_open {
+  loop {
+    await Window.wait_for(["beforeprint"])
+    give_up_on_dialog.stop()
+  }
 }
 
 // Once the dialog has closed, the browser's own Print mustn't give pages that aren't on the screen.
