@@ -138,7 +138,8 @@ It's written in Stet, whose pages are experimental. It has only been tried in Ch
 - **"Print all pages" is only offered on paper.** The print dialog has to be left at 100%, with no
   margins. Until the print changes or Print is left, the browser's own Print gives those pages too.
 - **Leaving Print, or going back to Picture only, doesn't call off "Print all pages".** The dialog still
-  opens, on the pages as they were at the press, and the screen stays where it was taken.
+  opens, on the pages as they were at the press, and the screen stays where it was taken. A drag that's
+  under way ends there, as if it had been let go.
 - **Only the browser can call the printing off,** by failing to draw a page, or by opening no dialog
   within five seconds of being asked. A notice says which.
 
@@ -231,7 +232,8 @@ Only tested: in pixels, that the downloads and the pages that are sent to print 
 from Chromium's PDF, on every paper, that those pages alone are printed, in order and at true size; and
 that one dialog gets the pages of the last press, with each of the controls worked during the wait, by
 mouse, finger and keys. That dialog is a stand-in. Chromium's own is tried after Comb and Picture only,
-for its count of pages. No real printer has been tried, and no phone's dialog.
+and in the middle of a drag, for its count of pages. No real printer has been tried, and no
+phone's dialog.
 
 **A press ends in a dialog or a notice, and leaves no old pages.**
 Only tested: that there's a notice if the browser can't draw a page or ignores the call to print; and for

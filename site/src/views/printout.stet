@@ -9,6 +9,7 @@ import ../design/paper { Stock }
 import ../design/print { Print }
 import ../printing
 import ../rules/tiling { Tiling }
+import ../studio
 import ../svg_image
 import ./print_panel
 import ./tools
@@ -57,6 +58,9 @@ action print_all() {
       return
     }
   }
+
+  // The dialog may open in the middle of a drag, and the page would never hear that end.
+  studio.finish()
 
   // By now the screen may show something else.
   @kept_for = order_on_screen()
