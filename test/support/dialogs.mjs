@@ -36,6 +36,7 @@ export function watchDialogs({ until, keepFiles, fileOf }) {
   };
 
   window.printWhile = async ({ press }, meanwhile) => {
+    holdLastPage();
     await press("Print all pages");
     await meanwhile();
     return dialogsOpened();
