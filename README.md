@@ -231,9 +231,9 @@ All three are the same SVG file.
 Only tested: in pixels, that the downloads and the pages that are sent to print equal the page's image;
 from Chromium's PDF, on every paper, that those pages alone are printed, in order and at true size; and
 that one dialog gets the pages of the last press, with each of the controls worked during the wait, by
-mouse, finger and keys. That dialog is a stand-in. Chromium's own is tried after Comb and Picture only,
-and in the middle of a drag, for its count of pages. No real printer has been tried, and no
-phone's dialog.
+mouse, finger and keys. That dialog is a stand-in. Chromium's own is read for its count of pages, after
+Comb, after Picture only and in the middle of a drag.
+No real printer has been tried, and no phone's dialog.
 
 **A press ends in a dialog or a notice, and leaves no old pages.**
 Only tested: that there's a notice if the browser can't draw a page or ignores the call to print; and for
