@@ -3,8 +3,9 @@
 const keyCodes = { Enter: 13, " ": 32, ArrowLeft: 37, ArrowRight: 39, a: 65, z: 90 };
 
 export function personAt(run, command) {
-  // Scrolls a control into view, and returns a point on it.
+  // Scrolls a control into view, and returns a point on it. Chromium drops input until it has painted.
   const pointOn = (label) => run(async ({ until, controls }, label) => {
+    await until(() => performance.getEntriesByName("first-contentful-paint").length > 0, "the first paint");
     const found = await until(() => controls(label)[0], label);
     const control = found.control ?? found;
     control.scrollIntoView({ block: "nearest" });
