@@ -142,6 +142,8 @@ It's written in Stet, whose pages are experimental. It has only been tried in Ch
   under way ends there, as if it had been let go.
 - **Only the browser can call the printing off,** by failing to draw a page, or by opening no dialog
   within five seconds of being asked. A notice says which.
+- **The browser's own Print doesn't wait for "Print all pages".** That's a limit: used while the button
+  is still busy, it gets pages that aren't drawn yet, such as only 2 of 45.
 
 ## The rules, and how they're kept
 
