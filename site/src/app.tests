@@ -2,7 +2,9 @@ import test_tabs { BrowserTab, css, open_blank_tab, open_tab, wait }
 import ./design/design { Design, Tier, most_beams }
 import ./design/heart { Heart }
 import ./design/pattern_book { Sample }
-import ./reading { area_of, beam_angle, figures, is_balanced, open_settled, open_with, settle }
+import ./support/opening { open_settled, open_with }
+import ./support/reading { area_of, beam_angle, figures, is_balanced }
+import ./support/working { settle }
 
 with test_tabs
 

@@ -1,5 +1,7 @@
-import test_tabs { BrowserTab, open_blank_tab, open_tab }
-import ./reading { FakeImages }
+import test_tabs { BrowserTab, open_tab }
+import ./support/fake_images { FakeImages }
+import ./support/opening { open_saved }
+import ./support/working { click_all, download }
 import ./svg_image { Images }
 
 with test_tabs, Images = FakeImages {}
@@ -14,14 +16,9 @@ const edits = [
   ("Pattern book", "The feather of truth"),
 ]
 
-fn click_both(tab: BrowserTab, first: Str, second: Str) {
-  tab.click(first)
-  tab.click(second)
-}
-
-fn printed(tab: BrowserTab) -> List<u8>? {
-  click_both(tab, "Print", "Download SVG")
-  tab.downloads().last()?.body
+fn printed(tab: BrowserTab) -> List<u8> {
+  tab.click("Print")
+  download(tab).body
 }
 
 test "after each kind of edit, what outlasts a crash is enough to make the same print" {
@@ -30,24 +27,22 @@ test "after each kind of edit, what outlasts a crash is enough to make the same 
   tab.set_frame_rate(1)
   tab.click("Slender")
   (part, control) = edits[each(0..edits.size)]
-  click_both(tab, part, control)
+  click_all(tab, [part, control])
   for key in ["ctrl+z", "ctrl+shift+z"][..each(0, 1, 2)] { tab.press(key) }
 
   restarted = open_tab("/", browser: "restarted")
   for key in tab.stored_keys(:unsent) { restarted.store(:unsent, key, tab.stored(:unsent, key)) }
   restarted.reload()
-  expect printed(tab) is some(file) and printed(restarted) == file
+  expect printed(restarted) == printed(tab)
 }
 
 test "a design that an older version saved is still there, and a later edit replaces it" {
-  tab = open_blank_tab()
-  tab.store(:local, "design", `{"tiers":[{"heart":{"size":12}}]}`)
-  tab.visit("/")
+  tab = open_saved(`{"tiers":[{"heart":{"size":12}}]}`, :local)
   expect tab.value("Size") == "12"
   tab.click("Broad")
   tab.reload()
   expect tab.value("Size") == "12" and tab.attribute("Broad", "aria-pressed") == "true"
-  click_both(tab, "Pattern book", "A fresh heart")
+  click_all(tab, ["Pattern book", "A fresh heart"])
   tab.reload()
   expect tab.value("Size") == "55"
 }

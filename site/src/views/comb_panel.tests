@@ -1,11 +1,11 @@
 import crc
-import test_tabs { BrowserTab, css, in_row, open_tab, wait }
+import test_tabs { BrowserTab, css, in_row, wait }
 import ../design/pattern_book { Sample }
 import ../helpers { number }
-import ../reading {
-  FakeImages, beam_angle, caption, click_all, download, is_balanced, open_settled, path_of,
-  saved_design, settle,
-}
+import ../support/fake_images { FakeImages }
+import ../support/opening { open_saved, open_settled }
+import ../support/reading { beam_angle, caption, is_balanced, path_of, saved_design }
+import ../support/working { click_all, download, settle }
 import ../svg_image { Images }
 
 with test_tabs, Images = FakeImages {}
@@ -185,10 +185,7 @@ const saved_before_boldness = """
   """
 
 test "a design from before Boldness opens at 0, and its pages are as they were" {
-  tab = open_tab("/")
-  tab.store(:unsent, "design", saved_before_boldness)
-  tab.reload()
-  tab.set_frame_rate(1)
+  tab = open_saved(saved_before_boldness, :unsent)
   tab.click("Comb")
   expect tab.value("Spread") == "64" and tab.value("Boldness") == "0"
   tab.click("Beam 2")

@@ -2,7 +2,8 @@ import test_tabs { css }
 import ../design/design { Design, Tier }
 import ../design/heart { Heart }
 import ../design/print { Print }
-import ../reading { FakeImages, open_with }
+import ../support/fake_images { FakeImages }
+import ../support/opening { open_with }
 import ../svg_image { Images }
 import ./tools { Step }
 

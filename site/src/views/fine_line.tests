@@ -1,10 +1,10 @@
 import crc
 import test_tabs { BrowserTab, css, in_row }
 import ../helpers { number }
-import ../reading {
-  FakeImages, caption, click_all, download, enter_width, notices, open_print, path_of, saved_design,
-  settle,
-}
+import ../support/fake_images { FakeImages }
+import ../support/opening { open_print }
+import ../support/reading { caption, notices, path_of, saved_design }
+import ../support/working { click_all, download, enter_width, settle }
 import ../svg_image { Images }
 
 with test_tabs, Images = FakeImages {}

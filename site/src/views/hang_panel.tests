@@ -1,8 +1,10 @@
-import test_tabs { BrowserTab, css, in_row, open_tab, wait }
+import test_tabs { BrowserTab, css, in_row, wait }
 import ../design/design { Design }
 import ../design/heart { Heart }
 import ../design/outline { Cut }
-import ../reading { area_of, figures, is_balanced, open_settled, open_with, saved_design, settle }
+import ../support/opening { open_saved, open_settled, open_with }
+import ../support/reading { area_of, figures, is_balanced, saved_design }
+import ../support/working { click_all, settle }
 
 with test_tabs
 
@@ -127,16 +129,17 @@ test "the tools edit the heart and the plume that were last picked" (picks: [Pic
     tab.click("Beam {beam + 1}")
   }
 
-  for label in ["Pierce", "Star", "Comb", "Falcon"] { tab.click(label) }
+  click_all(tab, ["Pierce", "Star", "Comb", "Falcon"])
   for i, tier in saved_design(tab).tiers {
     expect (tier.heart.motif == :star) == (i == heart_beam)
     expect (tier.plume.vane == :pointed) == (i == plume_beam)
   }
 }
 
-const notice = "As close as they’ll go."
+const at_stop = "As close as they’ll go."
 
-fn notices(tab: BrowserTab) -> List<Text> { tab.texts(css(".beam [role=status]")) }
+// What each beam says under its Closeness.
+fn beam_statuses(tab: BrowserTab) -> List<Text> { tab.texts(css(".beam [role=status]")) }
 
 fn set_every_closeness(tab: BrowserTab, closeness: Str) {
   for beam in 1..=tab.count(css(".beam")) {
@@ -146,7 +149,7 @@ fn set_every_closeness(tab: BrowserTab, closeness: Str) {
 
 fn expect_four_pairs_at_their_stops(tab: BrowserTab) {
   settle()
-  expect notices(tab) == ["", notice, notice]
+  expect beam_statuses(tab) == ["", at_stop, at_stop]
   for beam in 1..=3 { expect tab.value(in_row("Beam {beam}", "Closeness")) == "50" }
   expect figures(tab) == [1688.61, 1688.61, 3377.22, 3377.22, 6754.44, 6754.44]
   expect tab.texts(css(".verdict")) == ["Level", "Level", "Level"]
@@ -161,11 +164,8 @@ test "a beam that's held longer than its Closeness asks says so, and no weight c
 }
 
 test "a crowded design that an older version saved keeps its settings, and hangs at its stops" {
-  tab = open_tab("/")
   twin = `{"answer":"twin","closeness":50}`
-  tab.store(each(:local, :unsent), "design", `{"tiers":[{"closeness":50},` + "{twin},{twin}]}")
-  tab.reload()
-  tab.set_frame_rate(5)
+  tab = open_saved(`{"tiers":[{"closeness":50},` + "{twin},{twin}]}", each(:local, :unsent))
   tab.click("Hang")
   expect_four_pairs_at_their_stops(tab)
 }
@@ -174,11 +174,11 @@ test "the Closeness that was chosen takes effect again once there's room" {
   tab = open_with_beams(1)
   tab.click(in_row("Beam 2", "Twin"))
   set_every_closeness(tab, "100")
-  expect notices(tab) == ["", notice]
+  expect beam_statuses(tab) == ["", at_stop]
   tab.click(in_row("Beam 2", "Heart"))
-  expect notices(tab) == ["", ""] and tab.value(in_row("Beam 2", "Closeness")) == "100"
+  expect beam_statuses(tab) == ["", ""] and tab.value(in_row("Beam 2", "Closeness")) == "100"
   tab.click("Undo")
-  expect notices(tab) == ["", notice]
+  expect beam_statuses(tab) == ["", at_stop]
   set_every_closeness(tab, "0")
-  expect notices(tab) == ["", ""]
+  expect beam_statuses(tab) == ["", ""]
 }

@@ -1,5 +1,7 @@
-import test_tabs { BrowserTab, css, open_tab, wait }
-import ../reading { area_of, beam_angle, is_balanced, open_settled, path_of, settle }
+import test_tabs { BrowserTab, css, wait }
+import ../support/opening { open_saved, open_settled }
+import ../support/reading { area_of, beam_angle, is_balanced, path_of }
+import ../support/working { settle }
 
 with test_tabs
 
@@ -77,10 +79,7 @@ test "the design outlasts a reload, and two tabs share it without undoing each o
 }
 
 test "the page still works when its storage is full, or holds a design with no beams" {
-  tab = open_tab("/")
-  tab.store(each(:local, :unsent), "design", `{"tiers":[]}`)
-  tab.reload()
-  tab.set_frame_rate(5)
+  tab = open_saved(`{"tiers":[]}`, each(:local, :unsent))
   tab.set_storage_full(true)
   tab.click("Swept")
   settle()

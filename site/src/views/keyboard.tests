@@ -7,7 +7,9 @@ import ../design/heart { Heart }
 import ../design/outline { Handle, Outline, Setting }
 import ../design/plume { Plume }
 import ../geometry { Point }
-import ../reading { open_with, saved_design }
+import ../support/opening { open_with }
+import ../support/reading { saved_design }
+import ../support/working { click_all }
 
 with test_tabs
 
@@ -35,7 +37,7 @@ test "the keys take any comb along any path, on any plume" (
   opened = Design { tiers: [Tier { heart: small, plume }, Tier { plume }] }
   (tab, beam) = (open_with(opened), if is_upper { 1 } else { 0 })
   wait(600ms)
-  for label in ["Comb", "Beam {beam + 1}", tool.label] { tab.click(label) }
+  click_all(tab, ["Comb", "Beam {beam + 1}", tool.label])
   if plume.has_two_sides() and not is_mirrored { tab.click("Mirror") }
 
   var wanted = copy opened, at = Point(0, -0.7)

@@ -1,5 +1,8 @@
 import test_tabs { BrowserTab, becomes_true, css, role }
-import ../reading { FakeImages, caption, click_all, download, enter_width, open_print }
+import ../support/fake_images { FakeImages }
+import ../support/opening { open_print }
+import ../support/reading { caption }
+import ../support/working { click_all, download, enter_width }
 import ../svg_image { Images }
 
 with test_tabs, Images = FakeImages {}

@@ -1,9 +1,10 @@
 import crc
-import test_tabs { open_tab }
+import test_tabs
 import ../design/paper { Paper }
-import ../reading {
-  FakeImages, caption, click_all, download, enter_width, notices, open_print, saved_design,
-}
+import ../support/fake_images { FakeImages }
+import ../support/opening { open_print, open_saved }
+import ../support/reading { caption, notices, saved_design }
+import ../support/working { click_all, download, enter_width }
 import ../svg_image { Images }
 
 with test_tabs, Images = FakeImages {}
@@ -77,10 +78,7 @@ test "a Width that needs too many pages is held, and takes effect once it can" {
 }
 
 test "an older design opens on Picture only, whose file is the same after a paper is tried" {
-  tab = open_tab("/")
-  tab.store(each(:local, :unsent), "design", `{"tiers":[{}],"print":{"layout":"garlands"}}`)
-  tab.reload()
-  tab.set_frame_rate(1)
+  tab = open_saved(`{"tiers":[{}],"print":{"layout":"garlands"}}`, each(:local, :unsent))
   tab.click("Print")
   expect tab.attribute("Picture only", "aria-pressed") == "true" and not tab.is_visible("Width")
   before = download(tab)

@@ -1,5 +1,7 @@
 import test_tabs { BrowserTab, css }
-import ../reading { area_of, beam_angle, figures, is_balanced, open_settled, saved_design, settle }
+import ../support/opening { open_settled }
+import ../support/reading { area_of, beam_angle, figures, is_balanced, saved_design }
+import ../support/working { settle }
 
 with test_tabs
 

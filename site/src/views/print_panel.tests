@@ -1,7 +1,10 @@
 import test_tabs { becomes_true, css, open_tab }
 import ../design/print { Layout, Print }
 import ../helpers { number }
-import ../reading { FakeImages, download, open_settled, path_of, saved_design, settle }
+import ../support/fake_images { FakeImages }
+import ../support/opening { open_settled }
+import ../support/reading { path_of, saved_design }
+import ../support/working { click_all, download, settle }
 import ../svg_image { Images }
 
 with test_tabs, Images = FakeImages {}
@@ -82,10 +85,7 @@ test "the controls for repeats change the print" {
 
 test "the pink stencil of a weighing has nothing but black and white" {
   tab = open_settled()
-  for label in ["Print", "Weighing", "Pink sheet", "Plain black, to make a stencil"] {
-    tab.click(label)
-  }
-
+  click_all(tab, ["Print", "Weighing", "Pink sheet", "Plain black, to make a stencil"])
   stencil = download(tab).text()
   colors = Set.of(stencil.split_text("rgb(")[1..].map(rest => Text(rest.cut(')').0)))
   expect colors.keys().sorted() == ["0,0,0", "255,255,255"]

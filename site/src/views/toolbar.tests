@@ -1,5 +1,7 @@
 import test_tabs { css }
-import ../reading { figures, open_settled, settle }
+import ../support/opening { open_settled }
+import ../support/reading { figures }
+import ../support/working { settle }
 
 test "a sample from the pattern book settles, and Undo brings back what it replaced"
     with test_tabs {

@@ -1,35 +1,8 @@
 // Reads figures and drawings back from the page.
 import json
-import test_tabs { BrowserTab, TestFile, css, open_blank_tab, open_tab, wait }
-import ./design/design { Design }
-import ./helpers { area_of_path, number }
-import ./svg_image { Images }
-
-// Stands in for the drawing of the print, which would send a test to Chromium.
-pub data FakeImages {}
-
-pub FakeImages is Images {
-  fn wait_until_drawn(self, _id: Text) -> Images.wait_until_drawn { :done }
-}
-
-// A page whose first weighing is over.
-pub fn open_settled() -> BrowserTab {
-  tab = open_tab("/")
-  tab.set_frame_rate(5)
-  settle()
-  tab
-}
-
-// A page that has just opened on this design.
-pub fn open_with(design: Design) -> BrowserTab {
-  tab = open_blank_tab()
-  tab.store(:local, "design", json.encode(design))
-  tab.visit("/")
-  tab.set_frame_rate(5)
-  tab
-}
-
-pub fn settle() { wait(6s) }
+import test_tabs { BrowserTab, css }
+import ../design/design { Design }
+import ../helpers { area_of_path, number }
 
 pub fn path_of(tab: BrowserTab, part: Str) -> Text {
   tab.attribute(css("[data-part={part}]"), "d") else panic("a path has data")
@@ -58,28 +31,6 @@ pub fn is_balanced(tab: BrowserTab) -> Bool {
 
 pub fn saved_design(tab: BrowserTab) -> Design {
   json.try_decode<Design>(tab.stored(:unsent, "design") else "") else panic("no design is saved")
-}
-
-// A page that shows a fresh heart's print.
-pub fn open_print() -> BrowserTab {
-  tab = open_tab("/")
-  tab.set_frame_rate(1)
-  tab.click("Print")
-  tab
-}
-
-pub fn click_all(tab: BrowserTab, labels: [Str]) {
-  for label in labels { tab.click(label) }
-}
-
-pub fn enter_width(tab: BrowserTab, text: Str) {
-  tab.type("Width", text)
-  tab.press("enter")
-}
-
-pub fn download(tab: BrowserTab) -> TestFile {
-  tab.click("Download SVG")
-  tab.downloads().last() else panic("nothing was downloaded")
 }
 
 pub fn caption(tab: BrowserTab) -> Text { tab.texts(css(".caption"))[0] }
