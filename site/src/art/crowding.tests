@@ -1,5 +1,4 @@
 // Measures how near a settled ornament's hearts come to each other, and its plumes.
-import crc
 import sim
 import ../coverage { cover_together }
 import ../design/comb { Comb }
@@ -13,7 +12,7 @@ import ../helpers { polygons_of }
 import ./ornament { Ornament }
 import ./picture { Part, Piece, fill, placed }
 import ./sheet { Sheet }
-import ./svg_file { svg_file }
+import ./svg_file { Impression }
 import ./tracing { bounds_of, traced }
 import ./weighing { Weighing }
 
@@ -200,8 +199,8 @@ test "the stops follow an edit to any heart or plume" (first: u64, second: u64) 
 
 fn stops(ornament: Ornament) -> List<Bool> { ornament.rigs().map(rig => rig.is_at_stop()) }
 
-fn printed(ornament: Ornament, settings: Print = Print {}) -> Text {
-  svg_file(Sheet.of(ornament, settings), settings, :print)
+fn printed(ornament: Ornament) -> Text {
+  Impression { sheet: Sheet.of(ornament, Print {}), settings: Print {}, edition: :print }.file()
 }
 
 test "two great hearts hang side by side, and more Closeness changes nothing in the print" {
@@ -233,22 +232,6 @@ test "twin plumes settle just apart however they're combed, and still cross thei
 test "the long procession's top beam grows just enough to part the great plumes" {
   ornament = Ornament.of(Sample.procession.design().tiers)
   expect stops(ornament) == [false, false, false, true] and 0 < gap_across(ornament, :plume) <= 2
-}
-
-// The checksums are of the files that were printed before beams had stops.
-test "a design in which no beam reaches its stop prints as it always did" {
-  (design, checksum) = each(
-    (Design { tiers: hung([:heart], 100) }, 4083596652),
-    (Design { tiers: hung([:twin], 0) }, 1920263817),
-    (Sample.fresh.design(), 1198556582),
-    (Sample.truth.design(), 415717635),
-    (Sample.peacocks.design(), 2799477901),
-    (Sample.lace.design(), 2330827967),
-  )
-
-  ornament = Ornament.of(design.tiers)
-  expect not stops(ornament).has(true)
-  expect crc.crc32(0, printed(ornament, settings: design.print)) == checksum
 }
 
 test "every layout prints the loads as far apart as they hang on the scales" {

@@ -8,6 +8,12 @@ pub fn path_of(tab: BrowserTab, part: Str) -> Text {
   tab.attribute(css("[data-part={part}]"), "d") else panic("a path has data")
 }
 
+pub const second_plume = "[data-part=plume] ~ [data-part=plume]"
+
+pub fn second_path(tab: BrowserTab) -> Text {
+  tab.attribute(css(second_plume), "d") else panic("a path has data")
+}
+
 pub fn area_of(tab: BrowserTab, part: Str) -> F64 { area_of_path(path_of(tab, part)) }
 
 // In degrees, and negative when the heart's end is down.

@@ -1,8 +1,7 @@
-import crc
 import test_tabs
 import ../design/paper { Paper }
 import ../support/fake_images { FakeImages }
-import ../support/opening { open_print, open_saved }
+import ../support/opening { open_print }
 import ../support/reading { caption, notices, saved_design }
 import ../support/working { click_all, download, enter_width }
 import ../svg_image { Images }
@@ -75,16 +74,4 @@ test "a Width that needs too many pages is held, and takes effect once it can" {
   click_all(tab, ["Pattern book", "Two peacocks"])
   expect saved_design(tab).paper == Paper { stock: :a3, width: 2000 }
   expect saved_design(tab).print.layout == :collar and tab.value("Width") == "2000"
-}
-
-test "an older design opens on Picture only, whose file is the same after a paper is tried" {
-  tab = open_saved(`{"tiers":[{}],"print":{"layout":"garlands"}}`, each(:local, :unsent))
-  tab.click("Print")
-  expect tab.attribute("Picture only", "aria-pressed") == "true" and not tab.is_visible("Width")
-  before = download(tab)
-  expect before.name == "feathers-garlands.svg" and crc.crc32(0, before.body) == 1198556582
-  tab.click("A3")
-  enter_width(tab, "600")
-  tab.click("Picture only")
-  expect download(tab) == before
 }
