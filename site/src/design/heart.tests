@@ -76,14 +76,18 @@ test "the lightest and the heaviest hearts are within the range of ink that's te
   )
 }
 
+fn is_symmetrical(heart: Heart) -> Bool {
+  holes = heart.holes()
+  holes.all(hole => holes.any(other => {
+    other.center.distance(hole.center.mirrored()) < 1e-6 and other.radius.is_near(hole.radius, 1e-6)
+  }))
+}
+
 test "each pattern pierces both sides alike" {
   for pattern in Pattern.all {
-    holes = Heart { pattern }.holes()
-    expect holes.is_empty() == (pattern == :solid)
-    for hole in holes {
-      twin = holes.first_where(other => other.center.distance(hole.center.mirrored()) < 1e-6)
-      expect twin is some(other) and other.radius.is_near(hole.radius, 1e-6)
-    }
+    heart = Heart { pattern }
+    expect heart.holes().is_empty() == (pattern == :solid)
+    expect is_symmetrical(heart)
   }
 }
 
@@ -122,22 +126,11 @@ test "wherever a punch cuts without the mirror, it cuts with it, and on both sid
     single.punch(at, :bead, size, is_mirrored: false)
     if single.punches.is_empty() { continue }
     mirrored.punch(at, :bead, size, is_mirrored: true)
-    holes = mirrored.holes()
 
     // Punches lie on a grid, so a small hole may be one step of it from the nearest place.
-    expect holes.any(hole => hole.center.distance(at) < hole.radius + 1.5 * punch_step)
-    for hole in holes {
-      twin = holes.first_where(other => other.center.distance(hole.center.mirrored()) < 1e-6)
-      expect twin is some(other) and other.radius.is_near(hole.radius, 1e-6)
-    }
+    expect mirrored.holes().any(hole => hole.center.distance(at) < hole.radius + 1.5 * punch_step)
+    expect is_symmetrical(mirrored)
   }
-}
-
-fn is_symmetrical(heart: Heart) -> Bool {
-  holes = heart.holes()
-  holes.all(hole => holes.any(other => {
-    other.center.distance(hole.center.mirrored()) < 1e-6 and other.radius.is_near(hole.radius, 1e-6)
-  }))
 }
 
 // The clicks are crowded together, on the grid that the keys follow. That's where lengths tie.

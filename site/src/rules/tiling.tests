@@ -5,7 +5,8 @@ const weighing = 2962
 const garlands = 3816
 const border = 1059
 
-fn tiled(height: Size, stock: Stock, is_sideways: Bool, typed: Width?) -> Tiling {
+// A sheet of this height, on this paper.
+pub fn tiled(height: Size, stock: Stock, is_sideways: Bool, typed: Width?) -> Tiling {
   paper = Paper { stock, is_sideways }.extent() else panic("there's a stock")
   Job { shape: Extent { width: 4200, height }, paper }.tiled(typed)
 }
@@ -46,7 +47,8 @@ test "pages are named by row and column, and come in reading order" {
 
 type Height = Int where 200 <= it <= 100_000
 
-// The ticket's words, in millimeters and by counting.
+// The fewest columns and rows that fit a page's room, which is its paper less 15 mm on every side.
+// It works in millimeters and by counting, so that it shares nothing with tiling.stet.
 fn plain_grid(height: Height, paper: Extent, width: Int) -> (Int, Int) {
   tall = (F64(width * height) / 420).round() / 10
   var columns = 1, rows = 1
