@@ -61,12 +61,14 @@ test "the hearts together cover as much paper as they weigh, and so do the plume
   expect_all_ink_shown(design.tiers)
 }
 
-test "so they do with the sliders at their ends" (seed: u64) {
+test "with the sliders at their ends, hearts and plumes cover as much paper as they weigh" (
+  seed: u64,
+) {
   set_time_limit(10m)
   expect_all_ink_shown(extreme_design(seed).tiers)
 }
 
-test "so they do under every choice of answers" {
+test "under every choice of answers, hearts and plumes cover as much paper as they weigh" {
   set_time_limit(10m)
   answers = [0, 1, 2].map(_ => Answer.all[each(0..3)])
   expect_all_ink_shown(hung(answers, 80))
@@ -174,7 +176,7 @@ test "a beam shortens as it's asked, until like inks are within 2 mm, and stays 
   expect_stop_where_inks_meet(design.tiers)
 }
 
-test "so it does with the sliders at their ends" (seed: u64) {
+test "with the sliders at their ends, a beam stops where like inks are within 2 mm" (seed: u64) {
   set_time_limit(10m)
   expect_stop_where_inks_meet(extreme_design(seed).tiers)
 }

@@ -18,7 +18,7 @@ test "Anubis keeps his fingers on the first beam, as the beams tip" (design: Des
   expect holds_the_beam(design.tiers, tilt)
 }
 
-test "he can still reach it when four beams have all dipped" {
+test "Anubis can still reach the first beam when four beams have all dipped" {
   expect holds_the_beam(List.filled(4, Tier { heart: Heart { size: each(0, 30, 100) } }), 1300)
 }
 

@@ -143,7 +143,7 @@ test "the ink that runs off one edge comes back at the other" (design: Design) {
   expect_clean_joins(design)
 }
 
-test "it does so with the sliders at their ends too" (seed: u64) {
+test "with the sliders at their ends, the ink that runs off one edge comes back" (seed: u64) {
   set_time_limit(10m)
   expect_clean_joins(extreme_design(seed))
 }

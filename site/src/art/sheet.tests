@@ -81,12 +81,13 @@ test "nothing is cut off at an edge that doesn't join another sheet" (design: De
   expect_nothing_cut_off(design)
 }
 
-test "nor with the sliders at their ends" (seed: u64) {
+test "with the sliders at their ends, nothing is cut off at an edge that doesn't join" (seed: u64) {
   set_time_limit(10m)
   expect_nothing_cut_off(extreme_design(seed))
 }
 
-// A plume's line in millimeters, by the ticket's words, from its path where it's printed.
+// A plume's line is twice its area, divided by the length of its strokes' outlines. This measures
+// it in millimeters, from its path where it's printed.
 fn plain_line(plume: Piece) -> F64 {
   outlines = traced(plume)
   var length = 0.0

@@ -60,7 +60,7 @@ test "no ink is laid on other ink, however the plume is tangled" (plume: Plume, 
   expect covers_its_weight(grown(plume, area))
 }
 
-test "nor after any strokes of the comb" (
+test "no ink is laid on other ink after any strokes of the comb" (
   form: Form,
   vane: Vane,
   boldness: Percent,
@@ -112,14 +112,14 @@ test "a line is half as wide again at Boldness 50, and doubled at 100" (
   }
 }
 
-test "so is that of a small, crowded plume, which is mostly quills" {
+test "Boldness 100 doubles the line of a small, crowded plume, which is mostly quills" {
   plume = Plume { form: :spiral, vane: :eyed, feathers: 9, spread: 10, curl: 100, boldness: 100 }
   area = each(50, 150, 300)
   expect_line_follows(plume, area)
   expect covers_its_weight(grown(plume, area))
 }
 
-test "and of one that's wound into a knot at its root, which still has all its ink in strokes" {
+test "Boldness 100 doubles the line of a plume in a knot, which keeps all its ink in strokes" {
   set_time_limit(5m)
   bend: Bend = each(-sharpest_bend, sharpest_bend)
   (form, vane) = (each(Form.all), each(Vane.all))
@@ -152,7 +152,7 @@ fn widths(stroke: Shape) -> List<F64> { rungs(stroke).map(((left, right)) => lef
 // A barb swells from its root, and a quill only tapers.
 fn is_quill(stroke: Shape) -> Bool { widths(stroke)[0] > widths(stroke)[1] }
 
-test "barbs and quills both thicken" {
+test "Boldness thickens both barbs and quills" {
   plume = each(Form.all).plume(each(Vane.all))
   ink = each(500, 1688, 13_000) * ink_per_square_mm
   var last_quill = 0.0, last_barb = 0.0

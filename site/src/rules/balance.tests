@@ -29,7 +29,10 @@ test "each beam carries the pair below it, and a twin is level all along" {
   expect weights(scales) == [(400, 400), (800, 800), (1600, 1600)]
 }
 
-test "edits may interrupt each other" (edits: [(u32, u8)], are_twins: [Bool; 3]) {
+test "the beams settle though edits interrupt each other" (
+  edits: [(u32, u8)],
+  are_twins: [Bool; 3],
+) {
   var scales = Scales()
   scales.weigh(0, are_twins, 0)
   for (heart, ms) in edits {

@@ -28,7 +28,7 @@ test "on Picture only there's a warning and no button" {
   expect line(tab) == "Finest line: 0.17 mm." and notices(tab) == [warning] and offers(tab) == []
 }
 
-test "the button gives the least Width that ends the warning, and one Undo brings back Fit" {
+test "Widen gives the least Width that ends the warning, and one Undo brings back Fit" {
   tab = open_print()
   click_all(tab, ["A3", "Sideways"])
   expect caption(tab) == "293 × 266.2 mm on A3 sideways, 1 page."
@@ -42,7 +42,7 @@ test "the button gives the least Width that ends the warning, and one Undo bring
   expect line(tab) == "Finest line: 0.19 mm." and offers(tab) == ["Widen to 468 mm"]
 }
 
-test "when no Width would do, it suggests fewer repeats or beams" {
+test "when no Width would do, the warning suggests fewer repeats or beams" {
   set_time_limit(2m)
   tab = open_print()
   tab.click("Hang")
@@ -96,7 +96,7 @@ test "at full Boldness the garlands will print on one page of A3" {
   expect notices(tab) == [] and offers(tab) == []
 }
 
-test "on A4 they're still too fine, and at 100 only a Width is offered" {
+test "on A4 bold garlands are still too fine, and at 100 only a Width is offered" {
   tab = open_print()
   tab.click("A4")
   set_boldness(tab, "99")

@@ -45,7 +45,7 @@ test "a typed Width takes effect, and anything else is refused and changes nothi
   expect caption(tab) == "267 × 67.3 mm on A4 sideways, 1 page." and tab.value("Width") == ""
 }
 
-test "Ctrl+Z in the field undoes a Width that has been entered" {
+test "Ctrl+Z in the Width field undoes a Width that has been entered" {
   tab = open_print()
   tab.click("A4")
   enter_width(tab, "600")
