@@ -3,8 +3,14 @@
 import assert from "node:assert/strict";
 import { inPage } from "./support/chromium.mjs";
 
-const found = await inPage(async ({ click, download, imageOf, sizeOnPaper }) => {
+const found = await inPage(async ({ click, enterWidth, download, imageOf, sizeOnPaper }) => {
   const found = {};
+  async function measure(name) {
+    const png = await download(`feathers-${name}.png`);
+    const image = await imageOf(png);
+    found[name] = { pixels: [image.naturalWidth, image.naturalHeight], mm: await sizeOnPaper(png) };
+  }
+
   for (const [name, ...labels] of [
     ["weighing", "Print", "Weighing"],
     ["border", "Border"],
@@ -12,10 +18,13 @@ const found = await inPage(async ({ click, download, imageOf, sizeOnPaper }) => 
     ["border-blue-stencil", "Blue sheet", "Plain black, to make a stencil"],
   ]) {
     for (const label of labels) await click(label);
-    const png = await download(`feathers-${name}.png`);
-    const image = await imageOf(png);
-    found[name] = { pixels: [image.naturalWidth, image.naturalHeight], mm: await sizeOnPaper(png) };
+    await measure(name);
   }
+
+  for (const label of ["Collar", "Tabloid", "Sideways"]) await click(label);
+  await enterWidth("1,000");
+  await click("Page D3");
+  await measure("collar-blue-stencil-D3");
   return found;
 });
 
@@ -25,4 +34,5 @@ assert.deepEqual(found, {
   border,
   "border-pink": border,
   "border-blue-stencil": border,
+  "collar-blue-stencil-D3": { pixels: [4318, 2794], mm: [431.8, 279.4] },
 });

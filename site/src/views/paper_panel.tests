@@ -45,6 +45,16 @@ test "a typed Width takes effect, and anything else is refused and changes nothi
   expect caption(tab) == "267 × 67.3 mm on A4 sideways, 1 page." and tab.value("Width") == ""
 }
 
+test "a Width may be typed with its comma, but only in the right place" {
+  tab = open_print()
+  click_all(tab, ["Collar", "Tabloid", "Sideways", "Blue sheet", "Plain black, to make a stencil"])
+  for (text, is_refused) in [("1,000", false), ("10,00", true)] {
+    enter_width(tab, text)
+    expect caption(tab) == "1,000 × 934.5 mm on Tabloid sideways, 12 pages."
+    expect tab.value("Width") == "1000" and tab.is_visible(refusal) == is_refused
+  }
+}
+
 test "Ctrl+Z in the Width field undoes a Width that has been entered" {
   tab = open_print()
   tab.click("A4")

@@ -1,7 +1,7 @@
 import test_tabs { BrowserTab, css }
 import ../support/opening { open_settled }
 import ../support/reading { area_of, beam_angle, figures, is_balanced, saved_design }
-import ../support/working { settle }
+import ../support/working { click_all, settle }
 
 with test_tabs
 
@@ -95,4 +95,29 @@ test "a click in one of a pair mends both, or with the mirror off just that one"
   tab.click("Mirror")
   tab.press_in(css("#bench"), "enter")
   expect holes_across(tab) == [50, 42]
+}
+
+test "each punch is one Undo, and so is mending them all" {
+  tab = open_three_holes()
+  tab.click("Mend all punches")
+  expect weight_after(tab, []) == 1688.61
+  for weight in [1623.85, 1625.46, 1688.61] {
+    tab.click("Undo")
+    expect weight_after(tab, []) == weight
+  }
+
+  expect tab.is_disabled("Undo")
+}
+
+test "Mirror is shared with Comb, and neither it nor Punch size is an edit or is saved" {
+  tab = open_settled()
+  click_all(tab, ["Pierce", "Mirror"])
+  tab.type("Punch size", "60")
+  tab.click("Comb")
+  expect not tab.is_checked("Mirror")
+  tab.click("Pierce")
+  expect tab.value("Punch size") == "60" and tab.is_disabled("Undo")
+  tab.reload()
+  tab.click("Pierce")
+  expect tab.is_checked("Mirror") and tab.value("Punch size") == "35"
 }

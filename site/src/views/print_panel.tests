@@ -2,7 +2,7 @@ import test_tabs { becomes_true, css, open_tab }
 import ../design/print { Layout, Print }
 import ../helpers { number }
 import ../support/fake_images { FakeImages }
-import ../support/opening { open_settled }
+import ../support/opening { open_print, open_settled }
 import ../support/reading { path_of, saved_design }
 import ../support/working { click_all, download, settle }
 import ../svg_image { Images }
@@ -11,6 +11,7 @@ with test_tabs, Images = FakeImages {}
 
 const pink = "rgb(255,72,176)"
 const blue = "rgb(56,102,228)"
+const stencil_switch = "Plain black, to make a stencil"
 
 test "the print has the heart and the plume from the scales, and each ink's sheet has its own" {
   tab = open_settled()
@@ -33,7 +34,7 @@ test "a stencil is black and in register, and the print doesn't stay so" {
   tab = open_settled()
   tab.click("Print")
   tab.click("Pink sheet")
-  tab.click("Plain black, to make a stencil")
+  tab.click(stencil_switch)
   stencil = download(tab).text()
   expect stencil.contains("rgb(0,0,0)") and not stencil.contains(pink)
   expect stencil.contains(`multiply" transform="translate(0,0)`)
@@ -85,7 +86,7 @@ test "the controls for repeats change the print" {
 
 test "the pink stencil of a weighing has nothing but black and white" {
   tab = open_settled()
-  click_all(tab, ["Print", "Weighing", "Pink sheet", "Plain black, to make a stencil"])
+  click_all(tab, ["Print", "Weighing", "Pink sheet", stencil_switch])
   stencil = download(tab).text()
   colors = Set.of(stencil.split_text("rgb(")[1..].map(rest => Text(rest.cut(')').0)))
   expect colors.keys().sorted() == ["0,0,0", "255,255,255"]
@@ -110,4 +111,21 @@ test "the screen shows the whole sheet, in the file's own proportions" {
     (shown, frame) = (tab.bounding_box(css("#proof")), tab.bounding_box(css(".zoomable-frame")))
     expect shown.width < frame.width + 1 and shown.height < frame.height + 1
   }
+}
+
+test "the chosen sheet outlasts another step, but isn't an edit and isn't saved" {
+  tab = open_print()
+  click_all(tab, ["Blue sheet", stencil_switch])
+  expect not tab.is_visible("Grain") and not tab.is_visible("Off register")
+  tab.click("Both inks")
+  expect tab.is_visible("Grain") and tab.value("Grain") == "70"
+  expect tab.is_visible("Off register") and tab.value("Off register") == "30"
+  click_all(tab, ["Pink sheet", "Shape", "Print"])
+  expect tab.is_checked(stencil_switch) and tab.is_disabled("Undo")
+  expect download(tab).name == "feathers-garlands-pink-stencil.svg"
+  tab.reload()
+  tab.click("Print")
+  expect tab.attribute("Both inks", "aria-pressed") == "true"
+  tab.click("Pink sheet")
+  expect not tab.is_checked(stencil_switch)
 }
