@@ -2,7 +2,7 @@
 import assert from "node:assert/strict";
 import { execFileSync } from "node:child_process";
 import { inOneTab } from "../test/support/chromium.mjs";
-import { drag } from "../test/support/mouse.mjs";
+import { personAt } from "../test/support/person.mjs";
 
 // The browser is this script's child, and leads a group of its own.
 function gigabytesInUse() {
@@ -51,8 +51,8 @@ for (const [paper, label, from, to] of [
     const before = gigabytesInUse();
     let taken = 0;
     const watch = setInterval(() => (taken = Math.max(taken, gigabytesInUse() - before)), 250).unref();
-    const { heard } = await drag(run, command, label, to, 90);
-    const wait = await secondsToDraw(heard.then(() => run(({ press }) => press("Download SVG"))));
+    const { heard } = await personAt(run, command).drag(label, to, 90);
+    const wait = await secondsToDraw(heard.then(() => run(({ clickAtOnce }) => clickAtOnce("Download SVG"))));
     clearInterval(watch);
     console.log(`${label} on ${paper}: ${single.toFixed(1)} s for one redraw, ${wait.toFixed(1)} s and ${taken.toFixed(1)} GB for a drag`);
     assert.ok(wait <= 3 * single && taken < 2, "The drag froze the tab");
@@ -61,7 +61,7 @@ for (const [paper, label, from, to] of [
     const atOnce = await run(async ({ downloaded }, name) => (await downloaded(name)).text(), name);
     assert.ok(atOnce === (await run(({ fileOf }) => fileOf(document.querySelector("#proof")))), "The download isn't the print that shows");
 
-    await run(({ press }) => press("Undo"));
+    await run(({ clickAtOnce }) => clickAtOnce("Undo"));
     assert.equal(await setting(), from);
     await run(({ click }) => click("Redo"));
     await run(({ drawn }) => drawn());

@@ -16,10 +16,10 @@ const burst = [
   ["Both inks", "pendant"],
 ];
 
-const wrong = await inPage(async ({ press, choose, downloaded, imageOf, isSame }, burst) => {
+const wrong = await inPage(async ({ clickAtOnce, choose, downloaded, imageOf, isSame }, burst) => {
   await choose("Print");
   for (const [control] of burst) {
-    for (const label of [control, "Download PNG"]) await press(label);
+    for (const label of [control, "Download PNG"]) await clickAtOnce(label);
   }
 
   const pngs = [];

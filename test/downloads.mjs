@@ -4,12 +4,12 @@
 import assert from "node:assert/strict";
 import { inPage } from "./support/chromium.mjs";
 
-const found = await inPage(async ({ press, choose, downloaded, imageOf, sizeOnPaper, isSame, openSample }) => {
+const found = await inPage(async ({ clickAtOnce, choose, downloaded, imageOf, sizeOnPaper, isSame, openSample }) => {
   const stencil = "Plain black, to make a stencil";
   const found = {};
 
   async function askForBoth() {
-    for (const label of ["Download PNG", "Download SVG"]) await press(label);
+    for (const label of ["Download PNG", "Download SVG"]) await clickAtOnce(label);
   }
 
   async function compare(title, name, shown) {
@@ -52,7 +52,7 @@ const found = await inPage(async ({ press, choose, downloaded, imageOf, sizeOnPa
   await pink.decode();
   for (const next of ["Blue sheet", "Shape"]) {
     await choose("Both inks");
-    for (const label of ["Pink sheet", "Download PNG", "Download SVG", next]) await press(label);
+    for (const label of ["Pink sheet", "Download PNG", "Download SVG", next]) await clickAtOnce(label);
     await compare(`Overtaken by ${next}`, "border-pink", pink);
   }
 

@@ -3,7 +3,7 @@
 // However slow the drawing, no work may pile up, and the print has to end on the last value.
 import assert from "node:assert/strict";
 import { inOneTab } from "./support/chromium.mjs";
-import { drag } from "./support/mouse.mjs";
+import { personAt } from "./support/person.mjs";
 
 // Counts the files that images are given while they're still reading another, and after the last change.
 function watchImages({ keepFiles }) {
@@ -38,7 +38,10 @@ await inOneTab(async (run, command) => {
   await command("Emulation.setDeviceMetricsOverride", { width: 1440, height: 900, deviceScaleFactor: 1, mobile: false });
   await run(watchImages);
   await run(({ click }) => click("Print"));
-  const press = (key, windowsVirtualKeyCode) => ["keyDown", "keyUp"].map((type) => command("Input.dispatchKeyEvent", { type, key, windowsVirtualKeyCode }));
+  const { drag } = personAt(run, command);
+
+  // Unlike a person's `press`, this doesn't wait for the page to hear the key.
+  const pressAtOnce = (key, windowsVirtualKeyCode) => ["keyDown", "keyUp"].map((type) => command("Input.dispatchKeyEvent", { type, key, windowsVirtualKeyCode }));
 
   for (const [paper, name] of [["Picture only", "feathers-garlands.svg"], ["A3", "feathers-garlands-A1.svg"]]) {
     const sliders = await run(async ({ drawn, click }, paper) => {
@@ -55,13 +58,13 @@ await inOneTab(async (run, command) => {
         assert.deepEqual({ how, label, paper, ...found }, { how, label, paper, value, piledUp: 0, mostLate: 1, showsDownload: true });
       }
 
-      await (await drag(run, command, label, least, 20)).heard;
+      await (await drag(label, least, 20)).heard;
       await expectToEndOn(least, "A drag");
       await run(({ click }) => click("Undo"));
       await expectToEndOn(from, "One Undo");
 
       // These end where they began, on a file that was showing before.
-      await Promise.all([...press("ArrowRight", 39), ...press("ArrowRight", 39), ...press("ArrowLeft", 37), ...press("ArrowLeft", 37)]);
+      await Promise.all([...pressAtOnce("ArrowRight", 39), ...pressAtOnce("ArrowRight", 39), ...pressAtOnce("ArrowLeft", 37), ...pressAtOnce("ArrowLeft", 37)]);
       await expectToEndOn(from, "The keys");
     }
   }

@@ -8,9 +8,9 @@ import { pagesOf } from "./support/pdf.mjs";
 import { personAt } from "./support/person.mjs";
 
 // Sets up a border on two pink pages, and returns the label of every control that's then on the page.
-async function twoPages({ press, slide, enterWidth }) {
-  for (const label of ["Print", "Pattern book", "A fresh heart", "Border", "A4", "Upright", "Pink sheet"]) await press(label);
-  if (document.querySelector("label:has(+ .downloads) :checked")) await press("Plain black, to make a stencil");
+async function twoPages({ clickAtOnce, slide, enterWidth }) {
+  for (const label of ["Print", "Pattern book", "A fresh heart", "Border", "A4", "Upright", "Pink sheet"]) await clickAtOnce(label);
+  if (document.querySelector("label:has(+ .downloads) :checked")) await clickAtOnce("Plain black, to make a stencil");
 
   // A page with no grain is quicker to draw.
   await slide("Grain", 0);
@@ -18,10 +18,10 @@ async function twoPages({ press, slide, enterWidth }) {
   return [...document.querySelectorAll("button, label")].map((control) => control.ariaLabel ?? control.textContent.trim());
 }
 
-async function pagesOnScreen({ press, drawn, fileOf }) {
+async function pagesOnScreen({ clickAtOnce, drawn, fileOf }) {
   const files = [];
   for (const page of document.querySelectorAll(".map button")) {
-    await press(page.ariaLabel);
+    await clickAtOnce(page.ariaLabel);
     await drawn();
     files.push(await fileOf(document.querySelector("#proof")));
   }
@@ -30,15 +30,15 @@ async function pagesOnScreen({ press, drawn, fileOf }) {
 
 // Works one control during the wait. If that leaves the button there, it may be pressed again.
 async function printDespite(tools, [label, mayPressAgain]) {
-  const { controls, press, slide, enterWidth } = tools;
+  const { controls, clickAtOnce, slide, enterWidth } = tools;
   let isPressedAgain;
   const dialogs = await printWhile(tools, async () => {
     const { control } = controls(label)[0];
     if (control?.type === "range") await slide(label, +control.value + 1);
     else if (label === "Width") await enterWidth(400);
-    else for (const each of label === "Pattern book" ? [label, "Lace for lace"] : [label]) await press(each);
+    else for (const each of label === "Pattern book" ? [label, "Lace for lace"] : [label]) await clickAtOnce(each);
     isPressedAgain = mayPressAgain && controls("Print all pages").length > 0;
-    if (isPressedAgain) await press("Print all pages");
+    if (isPressedAgain) await clickAtOnce("Print all pages");
   });
   return { dialogs, isPressedAgain };
 }

@@ -5,14 +5,13 @@ import assert from "node:assert/strict";
 import { setTimeout as sleep } from "node:timers/promises";
 import { inOneTab } from "./support/chromium.mjs";
 import { watchDialogs } from "./support/dialogs.mjs";
-import { drag } from "./support/mouse.mjs";
 import { pagesOf } from "./support/pdf.mjs";
 import { personAt } from "./support/person.mjs";
 
 await inOneTab(async (run, command) => {
   await command("Emulation.setDeviceMetricsOverride", { width: 1440, height: 900, deviceScaleFactor: 1, mobile: false });
   await run(watchDialogs);
-  const { click, clickAll, enterWidth } = personAt(run, command);
+  const { click, clickAll, drag, enterWidth } = personAt(run, command);
 
   async function ownPrint() {
     const { data } = await command("Page.printToPDF", { preferCSSPageSize: true });
@@ -38,7 +37,7 @@ await inOneTab(async (run, command) => {
 
   await printWall("Comb");
   await click("Shape");
-  await (await drag(run, command, "Size", 80, 3)).heard;
+  await (await drag("Size", 80, 3)).heard;
   assert.equal((await ownPrint()).length, sheets.Shape, "Old pages are printed after Comb");
 
   await printWall("Picture only");

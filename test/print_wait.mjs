@@ -10,7 +10,7 @@ async function wordsPrinted(tools, [before, meanwhile]) {
   await tools.enterWidth(2000);
   const dialogs = await printWhile(tools, async () => {
     await new Promise((resolve) => setTimeout(resolve, 300));
-    for (const label of meanwhile) await tools.press(label);
+    for (const label of meanwhile) await tools.clickAtOnce(label);
   });
   return dialogs.map((files) => files.map((file) => [...file.matchAll(/>(\w+)<\/text>/g)].map((found) => found[1]).join(" ")));
 }

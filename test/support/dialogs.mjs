@@ -35,9 +35,9 @@ export function watchDialogs({ until, keepFiles, fileOf }) {
     return Promise.all(dialogs.splice(0));
   };
 
-  window.printWhile = async ({ press }, meanwhile) => {
+  window.printWhile = async ({ clickAtOnce }, meanwhile) => {
     holdLastPage();
-    await press("Print all pages");
+    await clickAtOnce("Print all pages");
     await meanwhile();
     return dialogsOpened();
   };

@@ -17,15 +17,15 @@ export function pageTools() {
     return [...all].filter((control) => (control.ariaLabel ?? control.textContent.trim()) === label);
   }
 
-  // Leaves the least gap that there can be between two of a person's events. The page's microtasks
-  // run, but no image loads and no frame is drawn.
-  async function press(label) {
+  // Clicks by script, and leaves the least gap that there can be between two of a person's events. The
+  // page's microtasks run, but no image loads and no frame is drawn.
+  async function clickAtOnce(label) {
     (await until(() => controls(label)[0])).click();
     for (let i = 0; i < 1000; i++) await null;
   }
 
   async function click(label) {
-    await press(label);
+    await clickAtOnce(label);
     await frame();
   }
 
@@ -78,7 +78,7 @@ export function pageTools() {
     // An earlier change mustn't be taken for this one.
     await drawn();
     const before = proof()?.src;
-    await press(label);
+    await clickAtOnce(label);
     await atOnce?.();
     await until(() => proof()?.src && proof().src !== before);
     await drawn();
@@ -139,5 +139,5 @@ export function pageTools() {
     return (1e6 * count) / values.length;
   }
 
-  return { until, controls, press, click, slide, enterWidth, openSample, drawn, keepFiles, fileOf, choose, download, downloaded, imageOf, sizeOnPaper, pixels, isSame, misses };
+  return { until, controls, clickAtOnce, click, slide, enterWidth, openSample, drawn, keepFiles, fileOf, choose, download, downloaded, imageOf, sizeOnPaper, pixels, isSame, misses };
 }
