@@ -78,5 +78,19 @@ export function personAt(run, command) {
     return { heard: send("mouseReleased", to) };
   }
 
-  return { click, clickAll, drag, tap, press, pressOn, operate, enterWidth };
+  // Holds the mouse down on the middle of what a selector finds. It can then be moved to so many pixels
+  // below there, with its button down, or up as if it had been let go unheard.
+  async function grab(selector) {
+    const box = await run((_, selector) => document.querySelector(selector).getBoundingClientRect().toJSON(), selector);
+    async function send(type, below, buttons) {
+      const point = { x: box.left + box.width / 2, y: box.top + box.height / 2 + below };
+      await command("Input.dispatchMouseEvent", { type, ...point, button: buttons ? "left" : "none", buttons, clickCount: 1 });
+      await run(() => new Promise(requestAnimationFrame));
+    }
+
+    await send("mousePressed", 0, 1);
+    return { pullTo: (below) => send("mouseMoved", below, 1), hoverAt: (below) => send("mouseMoved", below, 0) };
+  }
+
+  return { click, clickAll, drag, grab, tap, press, pressOn, operate, enterWidth };
 }
