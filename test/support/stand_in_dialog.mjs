@@ -10,33 +10,31 @@ function standIn({ keepFiles, fileOf }) {
   };
 }
 
-async function takeDialogs({ until }) {
+async function takeDialogs({ until }, onlyWords) {
   await printout.drawn();
   const patience = performance.now() + 10_000;
   await until(() => dialogs.length > 0 || performance.now() > patience);
 
   // Chromium can't load a file once 500 MB of others are being kept.
   for (const address of files.keys()) if (!document.querySelector(`[src="${address}"]`)) files.delete(address);
-  return Promise.all(dialogs.splice(0));
+  const wordsOn = (file) => [...file.matchAll(/>(\w+)<\/text>/g)].map((found) => found[1]).join(" ");
+  return (await Promise.all(dialogs.splice(0))).map((pages) => (onlyWords ? pages.map(wordsOn) : pages));
 }
 
 export async function standInDialog(run) {
   await run(standIn);
 
   // Waits for the printing to end. It returns a list for each dialog that has opened since it was last
-  // called, of the files that were ready to print.
-  const opened = () => run(takeDialogs);
+  // called, of the words in the margins of each page that was ready to print.
+  const opened = () => run(takeDialogs, true);
 
-  // The same, with just what's written in each page's margins.
-  async function wordsPrinted() {
-    const wordsOn = (file) => [...file.matchAll(/>(\w+)<\/text>/g)].map((found) => found[1]).join(" ");
-    return (await opened()).map((files) => files.map(wordsOn));
-  }
+  // The same, with each page's whole file. A wall's are slow to fetch.
+  const openedFiles = () => run(takeDialogs, false);
 
   const close = () => run(() => dispatchEvent(new Event("afterprint")));
 
   // From now on a call to print does nothing, as in headless Chromium from the second call on.
   const neverOpen = () => run(() => void (window.print = () => {}));
 
-  return { opened, wordsPrinted, close, neverOpen };
+  return { opened, openedFiles, close, neverOpen };
 }
