@@ -1,7 +1,9 @@
 import widgets/shortcuts { Listener }
 import widgets/toasts { ToastList }
 import ./scene
+import ./steps
 import ./svg_image { BrowserImages, Images }
+import ./views/keys
 import ./views/ledger { Ledger }
 import ./views/print_panel { Proof }
 import ./views/printout { Printout }
@@ -12,11 +14,11 @@ import ./views/tools { Tools }
 with Images = BrowserImages {}
 
 view Page() {
-  var keys = Listener()
+  var listener = Listener()
 
   <div
     class="studio light"
-    on.keydown={if @keys.press(event, toolbar.commands) is some(shortcut) { toolbar.run(shortcut) }}
+    on.keydown={if @listener.press(event, keys.commands) is some(shortcut) { keys.run(shortcut) }}
   >
     <header>
       <h1>
@@ -25,8 +27,8 @@ view Page() {
       <Toolbar/>
     </header>
     <main>
-      <section class="easel" class.printing={tools.step == :print} aria-label="The ornament">
-        if tools.step == :print {
+      <section class="easel" class.printing={steps.current == :print} aria-label="The ornament">
+        if steps.current == :print {
           <Proof/>
         } else {
           <Stage/>

@@ -41,24 +41,29 @@ pub fn begin(event: PointerEvent) {
   @stroke = Stroke { pan, at, scale: scale_of(pan) }
 }
 
-pub fn drag(event: PointerEvent, is_mirrored: Bool) {
+pub fn drag(event: PointerEvent) {
   last = @stroke else return
   if studio.dragger != event.id { return }
-  (at, in_hand) = (on_stage(event), @tool)
+  at = on_stage(event)
   (from, to) = (from_root(last.pan, last.at) / last.scale, from_root(last.pan, at) / last.scale)
-  studio.preview_plume(it => in_hand.stroke(edit it, from, to, is_mirrored))
+  preview_stroke(from, to)
   @stroke = Stroke { ..last, at }
 }
 
 // Moves the comb one step over the chosen plume, and combs that far if it `is_pressed`.
-pub fn nudge(direction: Point, is_pressed: Bool, is_mirrored: Bool) {
-  (from, to, in_hand) = (@aim, @aim + direction * key_step, @tool)
+pub fn nudge(direction: Point, is_pressed: Bool) {
+  (from, to) = (@aim, @aim + direction * key_step)
   if to.length() > furthest_aim { return }
   @aim = to
   if is_pressed and not scene.weighing.is_lifted {
-    studio.preview_plume(it => in_hand.stroke(edit it, from, to, is_mirrored))
+    preview_stroke(from, to)
     studio.finish()
   }
+}
+
+fn preview_stroke(from: Point, to: Point) {
+  (in_hand, is_mirrored) = (@tool, studio.is_mirrored)
+  studio.preview_plume(it => in_hand.stroke(edit it, from, to, is_mirrored))
 }
 
 // Like `ring`, for the comb that the keys move. A plume's first pan is never a twin's.

@@ -1,5 +1,5 @@
-// The design that's being worked on. A drag is a run of previews, which is saved, and can be
-// undone, as one step.
+// The design that's being worked on, and what the tools work on in it. A drag is a run of previews,
+// which is saved, and can be undone, as one step.
 import storage
 import extra/undo { History }
 import ./design/design { Answer, Design }
@@ -31,6 +31,11 @@ var selected = Map<Answer, Int>()
 // The heart and the plume that the tools work on.
 pub live heart = @design.tiers[selected_beam(:heart)].heart
 pub live plume = @design.tiers[selected_beam(:plume)].plume
+
+// Whether the punch and the comb work on both sides at once.
+pub var is_mirrored = true
+
+pub fn set_mirrored(is_on: Bool) { @is_mirrored = is_on }
 
 pub fn selected_beam(kind: Answer) -> Int {
   beam = @selected.get(kind) else 0

@@ -5,8 +5,7 @@ import ../design/comb { Comb }
 import ../design/plume { FeatherCount, Form, Plume, Vane, most_feathers }
 import ../geometry { Point, ratio }
 import ../studio
-import ./controls { Choices, Emblem, MirrorSwitch, Slider }
-import ./hang_panel { BeamPicker }
+import ./controls { BeamPicker, Choices, Emblem, MirrorSwitch, Slider }
 
 table advice(tool: Comb) -> Str {
   :sweep  => "Drag across the plume on the scales, and its feathers follow the comb."

@@ -1,3 +1,5 @@
+// The controls that several panels use.
+import ../design/design { Answer }
 import ../design/percent { Percent }
 import ../studio
 
@@ -67,9 +69,30 @@ pub view Emblem(path: Str, ...svg) {
   <svg class="emblem" viewBox="-1.25 -1.2 2.5 2.4" aria-hidden="true" ...><path d={path}/></svg>
 }
 
-// Whether the punch and the comb work on both sides at once.
-pub var is_mirrored = true
-
 pub view MirrorSwitch() {
-  <label><input type="checkbox" role="switch" checked={edit @is_mirrored}/>"Mirror"</label>
+  <label>
+    <input
+      type="checkbox"
+      role="switch"
+      checked={studio.is_mirrored}
+      on.change={studio.set_mirrored(checked)}
+    />
+    "Mirror"
+  </label>
+}
+
+// Chooses which heart or plume the tools work on, once there's more than one.
+pub view BeamPicker(kind: Answer) {
+  live beams = studio.design.beams_with(kind)
+
+  if @beams.size > 1 {
+    <Choices
+      label="Which {kind.name}"
+      items={@beams}
+      chosen={studio.selected_beam(kind)}
+      on.choose={studio.select(kind, value)}
+    >
+      view face(index) { "Beam {index + 1}" }
+    </Choices>
+  }
 }

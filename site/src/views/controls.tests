@@ -2,10 +2,10 @@ import test_tabs { css }
 import ../design/design { Design, Tier }
 import ../design/heart { Heart }
 import ../design/print { Print }
+import ../steps { Step }
 import ../support/fake_images { FakeImages }
 import ../support/opening { open_with }
 import ../svg_image { Images }
-import ./tools { Step }
 
 with test_tabs, Images = FakeImages {}
 

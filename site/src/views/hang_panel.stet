@@ -51,19 +51,3 @@ view BeamCard(index: Int, tier: Tier) {
     </p>
   </div>
 }
-
-// Chooses which heart or plume the tools work on, once there's more than one.
-pub view BeamPicker(kind: Answer) {
-  live beams = studio.design.beams_with(kind)
-
-  if @beams.size > 1 {
-    <Choices
-      label="Which {kind.name}"
-      items={@beams}
-      chosen={studio.selected_beam(kind)}
-      on.choose={studio.select(kind, value)}
-    >
-      view face(index) { "Beam {index + 1}" }
-    </Choices>
-  }
-}

@@ -1,10 +1,9 @@
 import ../art/picture { polygon }
-import ../design/heart { Heart, bench_reach }
 import ../design/outline { Cut, Handle }
-import ../geometry { Point }
 import ../studio
-import ./controls { Choices, Emblem, Slider }
-import ./hang_panel { BeamPicker }
+import ./bench { Bench, on_bench }
+import ./controls { BeamPicker, Choices, Emblem, Slider }
+import ./keys { arrow_of }
 
 // How near to a handle a press has to be, and how far an arrow key moves one.
 const grasp = 0.3
@@ -93,30 +92,4 @@ fn nudge_handle(handle: Handle, event: KeyEvent) {
   }
 
   studio.finish()
-}
-
-pub fn arrow_of(event: KeyEvent) -> Point? {
-  match event.key {
-    "ArrowLeft" => Point(-1, 0)
-    "ArrowRight" => Point(1, 0)
-    "ArrowUp" => Point(0, -1)
-    "ArrowDown" => Point(0, 1)
-    else => none
-  }
-}
-
-// The heart, large enough to work on.
-pub view Bench(children: view(), ...svg) {
-  <svg id="bench" viewBox="{-bench_reach} {-bench_reach} {2 * bench_reach} {2 * bench_reach}" ...>
-    <path d={heart_path(studio.heart)}/>
-    children()
-  </svg>
-}
-
-pub fn heart_path(heart: Heart) -> Text {
-  polygon(heart.outline.points()) + heart.holes().map(hole => polygon(hole.points())).join("")
-}
-
-pub fn on_bench(event: PointerEvent) -> Point {
-  (Point(event.x / event.width, event.y / event.height) * 2 - 1) * bench_reach
 }

@@ -4,7 +4,7 @@ import ../geometry { nearest, ratio }
 import ../printing
 import ../rules/tiling { Cell, Tiling }
 import ../svg_image { SvgImage }
-import ./heart_panel { arrow_of }
+import ./keys { arrow_of }
 
 // Any more names than this would bury the picture.
 const most_names = 12

@@ -4,7 +4,7 @@ import ../printing
 import ../rules/tiling { least_width, most_width }
 import ../studio
 import ./controls { Choices }
-import ./toolbar
+import ./keys
 
 const stocks: List<Stock?> = [none, :a4, :a3, :letter, :tabloid]
 
@@ -55,11 +55,11 @@ view WidthField(fitted: Int) {
   // A field keeps Ctrl+Z for its text, which would leave a Width that has been entered in force.
   fn press(event: KeyEvent) {
     if @draft != @entered { return }
-    keys = shortcuts.keys_of(event) else return
-    command = toolbar.commands.first_where(it => it.keys == keys) else return
+    pressed = shortcuts.keys_of(event) else return
+    command = keys.commands.first_where(it => it.keys == pressed) else return
     event.prevent_default()
     event.stop_propagation()
-    toolbar.run(command.id)
+    keys.run(command.id)
   }
 
   <div class="width">

@@ -4,9 +4,9 @@ import ../design/percent { Percent }
 import ../design/piercing { Motif, Pattern }
 import ../geometry { Point, origin }
 import ../studio
-import ./controls { Choices, Emblem, MirrorSwitch, Slider }
-import ./hang_panel { BeamPicker }
-import ./heart_panel { Bench, arrow_of, heart_path, on_bench }
+import ./bench { Bench, heart_path, on_bench }
+import ./controls { BeamPicker, Choices, Emblem, MirrorSwitch, Slider }
+import ./keys { arrow_of }
 
 var punch_size: Percent = 35
 
@@ -93,7 +93,7 @@ view Puncher() {
 }
 
 fn punch(at: Point) {
-  (size, is_mirrored) = (@punch_size, controls.is_mirrored)
+  (size, is_mirrored) = (@punch_size, studio.is_mirrored)
   studio.preview_heart(it => it.punch(at, it.motif, size, is_mirrored))
   studio.finish()
 }

@@ -9,10 +9,10 @@ import ../design/paper { Stock }
 import ../design/print { Print }
 import ../printing
 import ../rules/tiling { Tiling }
+import ../steps
 import ../studio
 import ../svg_image
 import ./print_panel
-import ./tools
 
 data Order {
   sheet: Sheet,
@@ -24,7 +24,7 @@ data Order {
 }
 
 fn order_on_screen() -> Order? {
-  if tools.step != :print { return none }
+  if steps.current != :print { return none }
   Order {
     sheet: printing.sheet,
     settings: printing.settings,

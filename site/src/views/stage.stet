@@ -2,10 +2,9 @@ import ../art/hall { Hall }
 import ../art/picture { Ink, Layers }
 import ../combing
 import ../scene
+import ../steps
 import ../studio
-import ./controls
-import ./heart_panel { arrow_of }
-import ./tools
+import ./keys { arrow_of }
 import ./press { GrainPattern, Plate }
 
 const description =
@@ -16,7 +15,7 @@ const how_to_comb = "The scales. The arrow keys move the comb, and with Shift th
 pub view Stage() {
   live frame = scene.weighing.frame
   live layers = Layers.of(Hall.around(scene.weighing.rigs).pieces(scene.mobile))
-  live is_combing = tools.step == :comb
+  live is_combing = steps.current == :comb
   var shows_aim = false
   live ring = if @shows_aim and @is_combing { combing.aimed_ring() } else { combing.ring }
 
@@ -24,7 +23,7 @@ pub view Stage() {
     direction = arrow_of(event) else return
     event.prevent_default()
     @shows_aim = true
-    combing.nudge(direction, is_pressed: event.shift, is_mirrored: controls.is_mirrored)
+    combing.nudge(direction, is_pressed: event.shift)
   }
 
   for ink in Ink.all { <Plate ink={ink} layers={@layers} frame={@frame}/> }
@@ -42,7 +41,7 @@ pub view Stage() {
       @shows_aim = false
       combing.begin(event)
     }
-    on.pointermove={combing.drag(event, controls.is_mirrored)}
+    on.pointermove={combing.drag(event)}
     on.pointerup={studio.end_drag(event)}
     on.pointercancel={studio.cancel_drag(event)}
   >

@@ -1,25 +1,8 @@
 import icons { Icon }
 import widgets/menus { Menu, MenuItem }
-import widgets/shortcuts { Command }
 import ../design/design { Design }
 import ../design/pattern_book { Sample }
 import ../studio
-
-pub type Shortcut = undo | redo | cancel
-
-pub const commands: List<Command<Shortcut>> = [
-  Command { id: :undo, label: "Undo", keys: "mod+z" },
-  Command { id: :redo, label: "Redo", keys: "mod+shift+z" },
-  Command { id: :cancel, label: "Cancel the drag", keys: "escape" },
-]
-
-pub fn run(shortcut: Shortcut) {
-  match shortcut {
-    :undo => studio.undo()
-    :redo => studio.redo()
-    :cancel => studio.cancel()
-  }
-}
 
 pub view Toolbar() {
   <div class="toolbar">
