@@ -5,8 +5,8 @@ import ./steps
 import ./svg_image { BrowserImages, Images }
 import ./views/keys
 import ./views/ledger { Ledger }
-import ./views/print_panel { Proof }
 import ./views/printout { Printout }
+import ./views/proof { Proof }
 import ./views/stage { Stage }
 import ./views/toolbar { Toolbar }
 import ./views/tools { Tools }

@@ -24,7 +24,7 @@ pub view PageMap(tiling: Tiling, shown: Cell) {
     row = Size.of(shown.row + nearest(arrow.y)) else return
     column = Size.of(shown.column + nearest(arrow.x)) else return
     next = tiling.page(Cell { row, column }) else return
-    printing.choose(next.cell)
+    printing.choose_page(next.cell)
     Window.focus("page-{next.cell.name()}")
   }
 
@@ -45,7 +45,7 @@ pub view PageMap(tiling: Tiling, shown: Cell) {
         aria-label="Page {page.cell.name()}"
         aria-pressed={page.cell == shown}
         tabindex={if page.cell == shown { 0 } else { -1 }}
-        on.click={printing.choose(page.cell)}
+        on.click={printing.choose_page(page.cell)}
       >
         <span>{page.cell.name()}</span>
       </button>

@@ -12,7 +12,6 @@ import ../rules/tiling { Tiling }
 import ../steps
 import ../studio
 import ../svg_image
-import ./print_panel
 
 data Order {
   sheet: Sheet,
@@ -28,7 +27,7 @@ fn order_on_screen() -> Order? {
   Order {
     sheet: printing.sheet,
     settings: printing.settings,
-    edition: print_panel.edition,
+    edition: printing.edition,
     stock: try printing.paper.stock,
     is_sideways: printing.paper.is_sideways,
     tiling: try printing.tiling,
