@@ -35,8 +35,11 @@ pub live tiling: Tiling? =
 
 pub live page: Page? = @tiling?.page(if @is_chosen_gone { Cell {} } else { @chosen })
 
+// All of the chosen sheet, before it's cut into pages.
+pub live uncut = Impression { sheet: @sheet, settings: @settings, edition: @edition }
+
 // What's on the screen, which is also what's downloaded.
-pub live shown = Impression { sheet: @sheet, settings: @settings, edition: @edition, page: @page }
+pub live shown = @uncut.on(@page)
 
 var chosen = Cell {}
 live is_chosen_gone = @chosen != Cell {} and @tiling?.page(@chosen) is none

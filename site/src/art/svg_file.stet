@@ -40,6 +40,9 @@ fn Edition.adjusted(self, settings: Print) -> Print {
 // All that goes into a file, which is slow to write. With no page, it's the picture only.
 pub data Impression { sheet: Sheet, settings: Print, edition: Edition, page: Page? = none }
 
+pub fn Impression.on(self, page: Page?) -> Impression { Impression { ..self, page } }
+
+// The screen, the downloads and the printed pages all get their files from here.
 pub fn Impression.file(self) -> Text {
   match @page {
     some(page) => page_file(@sheet, @settings, @edition, page)
@@ -48,7 +51,7 @@ pub fn Impression.file(self) -> Text {
 }
 
 // The picture only.
-pub fn svg_file(sheet: Sheet, settings: Print, edition: Edition) -> Text {
+fn svg_file(sheet: Sheet, settings: Print, edition: Edition) -> Text {
   adjusted = edition.adjusted(settings)
   layers: List<Html> = edition.inks().map(ink => """
     <g id="{ink.name}" style="mix-blend-mode:multiply" transform="{slipped(ink, adjusted)}"
@@ -63,7 +66,7 @@ pub fn svg_file(sheet: Sheet, settings: Print, edition: Edition) -> Text {
 }
 
 // One tile of the picture on its page, with its bleed and its marks.
-pub fn page_file(sheet: Sheet, settings: Print, edition: Edition, page: Page) -> Text {
+fn page_file(sheet: Sheet, settings: Print, edition: Edition, page: Page) -> Text {
   // The two scales differ a little, since the picture's height was rounded.
   scale = Point(ratio(page.picture.width, sheet_width), ratio(page.picture.height, sheet.height))
   (left, top) = (page.across.inset - page.across.from, page.down.inset - page.down.from)

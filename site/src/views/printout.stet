@@ -3,34 +3,25 @@
 import browser
 import icons { Icon }
 import widgets/toasts
-import ../art/sheet { Sheet }
-import ../art/svg_file { Edition, page_file }
+import ../art/svg_file { Impression }
 import ../design/paper { Stock }
-import ../design/print { Print }
 import ../printing
 import ../rules/tiling { Tiling }
 import ../steps
 import ../studio
 import ../svg_image
 
-data Order {
-  sheet: Sheet,
-  settings: Print,
-  edition: Edition,
-  stock: Stock,
-  is_sideways: Bool,
-  tiling: Tiling,
-}
+// All the pages of one sheet. It leaves out which of them is showing, and the Width as it was
+// typed, since neither changes what's printed.
+data Order { uncut: Impression, tiling: Tiling, stock: Stock, is_sideways: Bool }
 
 fn order_on_screen() -> Order? {
   if steps.current != :print { return none }
   Order {
-    sheet: printing.sheet,
-    settings: printing.settings,
-    edition: printing.edition,
+    uncut: printing.uncut,
+    tiling: try printing.tiling,
     stock: try printing.paper.stock,
     is_sideways: printing.paper.is_sideways,
-    tiling: try printing.tiling,
   }
 }
 
@@ -47,7 +38,7 @@ action print_all() {
   @sent = order
   await next_draw()
   for page in order.tiling.pages() {
-    file = page_file(order.sheet, order.settings, order.edition, page)
+    file = order.uncut.on(page).file()
     await svg_image.load("leaf-{page.cell.name()}", file) catch _ {
       @sent = none
       toasts.show(
