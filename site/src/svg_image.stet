@@ -82,7 +82,7 @@ pub view SvgImage(id: Literal, source: Impression, description: Str) {
 }
 
 // Gives a file to the image that has this id, and waits until it can be drawn.
-pub fn load(id: Text, svg: Text) { await load_into(image_with(id), svg) }
+pub fn load(id: HtmlName, svg: Text) { await load_into(image_with(id), svg) }
 
 fn load_into(image: HTMLImageElement, svg: Text) {
   address = address_of(svg)

@@ -6,7 +6,7 @@ import widgets/toasts
 import ../art/svg_file { Impression }
 import ../design/paper { Stock }
 import ../printing
-import ../rules/tiling { Tiling }
+import ../rules/tiling { Page, Tiling }
 import ../steps
 import ../studio
 import ../svg_image
@@ -25,47 +25,80 @@ fn order_on_screen() -> Order? {
   }
 }
 
-var sent: Order? = none
+// A press goes from `drawing` to `asked`, and then to `closed` or `never_opened`. It's over as soon
+// as it no longer keeps its pages, or another takes its place.
+type Stage =
+  | drawing
+  // The browser has been asked for its dialog, in front of this screen, which may have moved on.
+  | asked(screen: Order?)
+  | closed
+  | never_opened
 
-// The pages stay for as long as the screen shows this.
-var kept_for: Order? = none
+data Press { order: Order, stage: Stage }
+
+var press: Press? = none
+
+// Some browsers go on reading the pages after `print` returns, so they stay until they're stale.
+// Once there's no dialog, the browser's own Print mustn't give pages that aren't on the screen.
+fn Press.keeps_pages(self) -> Bool {
+  match @stage {
+    :drawing => print_all.running
+    :asked(screen) => order_on_screen() == screen
+    :closed | :never_opened => order_on_screen() == @order
+  }
+}
+
+task clear_away {
+  run while @press is some(press) and not press.keeps_pages()
+
+  @press = none
+}
 
 action print_all() {
   restart if running
 
   order = order_on_screen() else return
   give_up_on_dialog.stop()
-  @sent = order
-  await next_draw()
-  for page in order.tiling.pages() {
-    file = order.uncut.on(page).file()
-    await svg_image.load("leaf-{page.cell.name()}", file) catch _ {
-      @sent = none
-      toasts.show(
-        "This browser couldn’t draw the pages. They can still be downloaded.",
-        kind: :error,
-      )
-      return
-    }
+  @press = Press { order, stage: :drawing }
+  await draw_pages(order) catch _ {
+    @press = none
+    toasts.show("This browser couldn’t draw the pages. They can still be downloaded.", kind: :error)
+    return
   }
 
   // The dialog may open in the middle of a drag, and the page would never hear that end.
   studio.finish()
-
-  // By now the screen may show something else.
-  @kept_for = order_on_screen()
+  @press = Press { order, stage: :asked(order_on_screen()) }
   give_up_on_dialog()
 
   // This is the browser's own call. Stet's `Window.print` does nothing once the button has gone.
   window.print()
 }
 
-// A browser that won't print doesn't say so. This runs out unless the dialog opens.
+fn draw_pages(order: Order) {
+  // Printout has to put up their images first.
+  await next_draw()
+  for page in order.tiling.pages() {
+    await svg_image.load(image_id(page), order.uncut.on(page).file())
+  }
+}
+
+fn image_id(page: Page) -> HtmlName { "leaf-{page.cell.name()}" }
+
+// Only a press that has asked for a dialog can hear what became of it.
+fn end_asking(outcome: Stage) {
+  if @press is some(press) and press.stage is :asked(_) {
+    @press = Press { ..press, stage: outcome }
+  }
+}
+
+// A browser that won't print doesn't say so. This runs out unless the dialog opens, and the notice
+// is owed even if the pages have gone by then.
 action give_up_on_dialog() {
   restart if running
 
   await sleep(5s)
-  @kept_for = @sent
+  end_asking(:never_opened)
   toasts.show(
     "This browser didn’t open its print dialog. The pages can still be downloaded.",
     kind: :error,
@@ -79,20 +112,12 @@ task hear_dialog_open {
   }
 }
 
-// Once the dialog has closed, the browser's own Print mustn't give pages that aren't on the screen.
-// A browser may not say that it has closed, but the page can't be pressed until it has.
+// A browser may not say that its dialog has closed, but no click or key gets through until it has.
 task hear_dialog_close {
   loop {
     await Window.wait_for(["afterprint", "pointerdown", "keydown"])
-    @kept_for = @sent
+    end_asking(:closed)
   }
-}
-
-// Some browsers go on reading the pages after `print` returns, so they stay until they're stale.
-task clear_away {
-  run while @sent is not none and not print_all.running and @kept_for != order_on_screen()
-
-  @sent = none
 }
 
 pub view PrintAllButton() {
@@ -102,13 +127,13 @@ pub view PrintAllButton() {
 }
 
 pub view Printout() {
-  order = @sent else return
+  order = @press?.order else return
 
   <div class="printout {order.stock.name}" class.sideways={order.is_sideways}>
     for page in order.tiling.pages() key page.cell.name() {
       <div>
         <img
-          id="leaf-{page.cell.name()}"
+          id={image_id(page)}
           alt="Page {page.cell.name()}"
           width={page.paper.width}
           height={page.paper.height}
