@@ -3,7 +3,7 @@ import ../geometry { Point }
 import ../rules/load { Load, Shape }
 import ./outline { Cut, Outline }
 import ./percent { Percent, between, percent_of }
-import ./piercing { Hole, Motif, Pattern, hair }
+import ./piercing { Fit, Hole, Motif, Pattern, fit_in_turn, hair }
 
 // Punches are placed in a square that reaches this far from the heart's middle.
 pub const bench_reach = 1.3
@@ -51,17 +51,18 @@ pub data Heart {
 
 Heart is Json
 
+// A fit for each punch, and then for each of `later`. Drawing, punching and mending all go by this,
+// so they agree on where the holes are. A punch has no hole if the heart has since been reshaped
+// away from it.
+fn Heart.fits(self, later: [Hole] = []) -> List<Fit> {
+  fit_in_turn(@punches.map(punch => punch.hole()) + later, @outline.points())
+}
+
 // The pattern gives way to the holes that were punched by hand.
 pub fn Heart.holes(self) -> List<Hole> {
-  edge = @outline.points()
   spacing = between(0.15, 0.45, @spacing)
-  patterned = @pattern.holes(edge, @motif, spacing, between(0.35, 0.88, @openness))
-  var holes = List<Hole>()
-  for wanted in @punches.map(punch => punch.hole()) + patterned {
-    if wanted.fitted(edge, holes) is some(hole) { holes.push(hole) }
-  }
-
-  holes
+  patterned = @pattern.holes(@outline.points(), @motif, spacing, between(0.35, 0.88, @openness))
+  @fits(later: patterned).filter_map(fit => fit.hole)
 }
 
 // The heart as it stands in a pan, with room under its tip for a drop of ink.
@@ -75,21 +76,17 @@ pub fn Heart.shape(self) -> Shape {
 
 pub fn Heart.load(self) -> Load { Load.of(@shape().mark(between(14, 36, @size))) }
 
-// What each punch has cut. That's none if the heart has since been reshaped away from it.
-fn Heart.punched(self) -> List<Hole?> {
-  edge = @outline.points()
-  var cuts = List<Hole?>()
-  for punch in @punches {
-    cuts.push(punch.hole().fitted(edge, cuts.filter_map(cut => cut)))
-  }
-
-  cuts
-}
-
-// Punches a hole, or mends the one that was punched there before.
+// Punches a hole, or mends the one that was punched there before. It keeps no punch whose fit is
+// borderline, since rounding could cut one of such a pair and not the other. A saved design may
+// still have one, which `holes` draws as it always has.
 pub fn Heart.punch(edit self, at: Point, motif: Motif, size: Percent, is_mirrored: Bool) {
   if not @mend(at, is_mirrored) { @pierce(at, motif, size, is_mirrored) }
   @drop_borderline()
+}
+
+// Each that goes can change the fits after it, so they go one at a time.
+fn Heart.drop_borderline(edit self) {
+  while @fits().find_where(fit => fit.is_borderline) is some(i) { _ = @punches.remove(i) }
 }
 
 fn Heart.pierce(edit self, at: Point, motif: Motif, size: Percent, is_mirrored: Bool) {
@@ -107,9 +104,7 @@ fn Heart.pierce(edit self, at: Point, motif: Motif, size: Percent, is_mirrored: 
   }
 }
 
-fn Heart.cut_by(self, punch: Punch) -> Hole? {
-  punch.hole().fitted(@outline.points(), @punched().filter_map(cut => cut))
-}
+fn Heart.cut_by(self, punch: Punch) -> Hole? { @fits(later: [punch.hole()])[@punches.size].hole }
 
 fn Heart.add(edit self, punch: Punch) {
   if @cut_by(punch) is not none { @punches.push(punch) }
@@ -128,19 +123,6 @@ fn Heart.mend(edit self, at: Point, is_mirrored: Bool) -> Bool {
 
 // Which of the punches made the hole that this point is in, or on the rim of.
 fn Heart.punched_at(self, at: Point) -> Int? {
-  @punched().find_where(cut => cut is some(hole) and hole.center.distance(at) <= hole.radius + hair)
-}
-
-// Rounding could cut one of a borderline pair and not the other, so neither is kept. That isn't
-// left to `holes`, which has to draw a saved design as it always has.
-fn Heart.drop_borderline(edit self) {
-  edge = @outline.points()
-  var kept = List<Punch>(), holes = List<Hole>()
-  for punch in @punches {
-    if punch.hole().is_borderline(edge, holes) { continue }
-    kept.push(punch)
-    if punch.hole().fitted(edge, holes) is some(hole) { holes.push(hole) }
-  }
-
-  @punches = kept
+  cuts = @fits().map(fit => fit.hole)
+  cuts.find_where(cut => cut is some(hole) and hole.center.distance(at) <= hole.radius + hair)
 }

@@ -192,3 +192,15 @@ test "rounding doesn't treat the two sides differently" {
 
   expect is_symmetrical(heart)
 }
+
+test "a saved heart's borderline punches stay until the next click, even one that misses" {
+  var heart = Heart {
+    punches: [(50, 28), (57, 35), (43, 35)].map(((across, size)) => {
+      Punch { motif: :bead, across, down: 50, size }
+    }),
+  }
+
+  expect heart.fits().map(fit => fit.is_borderline) == [false, true, true]
+  heart.punch(Point(1.1, 1.1), :bead, 30, is_mirrored: true)
+  expect heart.punches.map(punch => punch.across) == [50]
+}

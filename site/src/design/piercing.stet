@@ -43,15 +43,25 @@ pub fn Hole.points(self) -> List<Point> {
   @motif.points().map(point => @center + point.turned(@angle) * @radius)
 }
 
-// The hole, made smaller if that lets it fit. It's none if there's too little room.
-pub fn Hole.fitted(self, outline: [Point], others: [Hole]) -> Hole? {
-  radius = @radius_among(outline, others)
-  if radius < smallest_radius { none } else { Hole { ..self, radius } }
+// What comes of a hole that's wanted.
+pub data Fit {
+  // The hole, made smaller if that lets it fit. It's none if there's too little room.
+  hole: Hole?,
+  // Whether it's only rounding that decides if there's room.
+  is_borderline: Bool,
 }
 
-// Whether it's only rounding that decides if there's room.
-pub fn Hole.is_borderline(self, outline: [Point], others: [Hole]) -> Bool {
-  (@radius_among(outline, others) - smallest_radius).abs() < hair
+// Fits each hole among those that were cut before it. So a hole never depends on a later one.
+pub fn fit_in_turn(wanted: [Hole], outline: [Point]) -> List<Fit> {
+  var fits = List<Fit>(), cut = List<Hole>()
+  for next in wanted {
+    radius = next.radius_among(outline, cut)
+    hole: Hole? = if radius < smallest_radius { none } else { Hole { ..next, radius } }
+    fits.push(Fit { hole, is_borderline: (radius - smallest_radius).abs() < hair })
+    if hole is some(made) { cut.push(made) }
+  }
+
+  fits
 }
 
 fn Hole.radius_among(self, outline: [Point], others: [Hole]) -> F64 {
