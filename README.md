@@ -53,9 +53,11 @@ only tested, and no proof rules out a panic or a hang.
 - **Repeats.** It's proved that the places for a row of repeats are evenly spaced, alternate, fit the width
   exactly, and match past both edges for as far as a copy is taken to reach. It's only tested that borders and
   walls use those places, that no copy reaches further, and that a collar is even and symmetrical.
-- **Pages.** It's proved that the cuts lose and double nothing, that the tiles, the height, Fit and a held
-  Width are as "Paper and pages" says, and that each page is listed once, in reading order. It's only tested
-  that a typed Width is read rightly, and that a page shows its own part of the picture and its bleed.
+- **Pages.** It's proved that the cuts divide the picture into the fewest tiles that fit the room, equal and
+  centered to within 0.1 mm, with nothing lost or doubled, and that each page is listed once, in reading
+  order. It's also proved that the height keeps its proportion, that Fit is the widest that needs one page,
+  and that a typed Width is kept, or held at the widest that needs 48 at most. It's only tested that a typed
+  Width is read rightly, and that a page has its paper's size, its own name, and its own part of the picture.
 - **Marks.** It's proved that a page's part of the picture is its tile and 3 mm more, that every crop mark
   lies along a cut, that the marks lie outside that part, and that it and they keep 5 mm from the edge. It's
   only tested that no mark is missing, that both inks have the same ones, and that the names keep clear.
@@ -64,9 +66,10 @@ only tested, and no proof rules out a panic or a hang.
   offered whenever the limits allow one, and it's the least. Finding the line is only tested.
 
 Every other rule is only tested. Crowding, combing, Boldness, Mirror and the edges of a print are tried on
-generated designs. Downloads, seams, pages and contrast themes are read pixel by pixel in Chromium, and old
-downloads are checked by their checksums. Printing is tried on a stand-in for the dialog and read from
-Chromium's PDF, while Chromium's own dialog is only read for its count of pages.
+generated designs. For a few designs, the downloads, seams, pages and emulated contrast themes are read pixel
+by pixel in Chromium, and old downloads are checked by their checksums. The scales are measured in 35 sizes of
+window, and the browser is killed six seconds after an edit. Printing is tried on a stand-in for the dialog
+and read from Chromium's PDF, while Chromium's own dialog is only read for its count of pages.
 
 ## The rules
 
