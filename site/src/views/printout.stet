@@ -27,21 +27,21 @@ fn order_on_screen() -> Order? {
 
 // A press goes from `drawing` to `asked`, and then to `closed` or `never_opened`. It's over as soon
 // as it no longer keeps its pages, or another takes its place.
-type Stage =
+type Phase =
   | drawing
   // The browser has been asked for its dialog, in front of this screen, which may have moved on.
   | asked(screen: Order?)
   | closed
   | never_opened
 
-data Press { order: Order, stage: Stage }
+data Press { order: Order, phase: Phase }
 
 var press: Press? = none
 
 // Some browsers go on reading the pages after `print` returns, so they stay until they're stale.
 // Once there's no dialog, the browser's own Print mustn't give pages that aren't on the screen.
 fn Press.keeps_pages(self) -> Bool {
-  match @stage {
+  match @phase {
     :drawing => print_all.running
     :asked(screen) => order_on_screen() == screen
     :closed | :never_opened => order_on_screen() == @order
@@ -59,7 +59,7 @@ action print_all() {
 
   order = order_on_screen() else return
   give_up_on_dialog.stop()
-  @press = Press { order, stage: :drawing }
+  @press = Press { order, phase: :drawing }
   await draw_pages(order) catch _ {
     @press = none
     toasts.show("This browser couldn’t draw the pages. They can still be downloaded.", kind: :error)
@@ -68,7 +68,7 @@ action print_all() {
 
   // The dialog may open in the middle of a drag, and the page would never hear that end.
   studio.finish()
-  @press = Press { order, stage: :asked(order_on_screen()) }
+  @press = Press { order, phase: :asked(order_on_screen()) }
   give_up_on_dialog()
 
   // This is the browser's own call. Stet's `Window.print` does nothing once the button has gone.
@@ -86,9 +86,9 @@ fn draw_pages(order: Order) {
 fn image_id(page: Page) -> HtmlName { "leaf-{page.cell.name()}" }
 
 // Only a press that has asked for a dialog can hear what became of it.
-fn end_asking(outcome: Stage) {
-  if @press is some(press) and press.stage is :asked(_) {
-    @press = Press { ..press, stage: outcome }
+fn end_asking(outcome: Phase) {
+  if @press is some(press) and press.phase is :asked(_) {
+    @press = Press { ..press, phase: outcome }
   }
 }
 
